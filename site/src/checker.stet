@@ -1,0 +1,102 @@
+// Compares an apprentice's chart with the original, as the studio's checker would.
+import ./chart { Chart, percent, travel }
+import ./quality { Quality }
+
+// A tick is in place if it's no further than this from the original's.
+pub const tolerance = 5 * percent
+
+// A drawing whose tick, or whose hold, isn't the original's.
+pub data Slip { key drawing: Int, mine: Int, original: Int }
+
+pub data Verdict {
+  drawings: Int,
+  stray_ticks: List<Slip>,
+  wrong_holds: List<Slip>,
+  is_reversed: Bool,
+  is_too_even: Bool,
+}
+
+pub fn check_chart(mine: Chart, original: Chart) -> Verdict {
+  require mine.fits(original)
+  spec is_spaced_right = every i in 0..mine.drawings() {
+    (mine.ticks[i] - original.ticks[i]).abs() <= 50
+  }
+
+  claim result.finds(:holds) == (mine.holds() != original.holds())
+  claim result.passes() == (is_spaced_right and mine.holds() == original.holds())
+
+  // Nobody whose ticks are all in place is told that they're reversed or too even.
+  claim if is_spaced_right { not result.finds(:easing) and not result.finds(:spacing) }
+
+  stray_ticks = slips(mine.ticks, original.ticks, tolerance)
+  is_off = not stray_ticks.is_empty()
+  is_reversed = is_off and eases_against(mine, original)
+  Verdict {
+    drawings: mine.drawings(),
+    stray_ticks,
+    wrong_holds: slips(mine.holds(), original.holds(), 0),
+    is_reversed,
+    is_too_even: is_off and not is_reversed and is_much_evener(mine, original),
+  }
+}
+
+fn slips(mine: [Int], original: [Int], allowed: Int) -> List<Slip> {
+  require mine.size == original.size
+  claim result.is_empty() == every i in 0..mine.size { (mine[i] - original[i]).abs() <= allowed }
+
+  var found = List<Slip>()
+  for drawing in 0..mine.size {
+    if (mine[drawing] - original[drawing]).abs() > allowed {
+      found.push(Slip { drawing, mine: mine[drawing], original: original[drawing] })
+    }
+  }
+
+  found
+}
+
+// A chart's easing is how far each tick is from where even spacing would put it. This is the dot
+// product of two charts' easings, so it's negative when their ticks are pulled opposite ways, and a
+// chart's agreement with itself is the square of how strongly it eases.
+fn agreement(a: Chart, b: Chart) -> Int {
+  steps = a.drawings() - 1
+  var total = 0
+  for i in 1..steps {
+    total += (a.ticks[i] * steps - i * travel) * (b.ticks[i] * steps - i * travel)
+  }
+
+  total
+}
+
+// Whether it eases the opposite way, at least a quarter as strongly as the original.
+fn eases_against(mine: Chart, original: Chart) -> Bool {
+  -4 * agreement(mine, original) >= agreement(original, original) > 0
+}
+
+// Whether it eases less than three quarters as strongly as the original.
+fn is_much_evener(mine: Chart, original: Chart) -> Bool {
+  16 * agreement(mine, mine) < 9 * agreement(original, original)
+}
+
+pub fn Verdict.finds(self, quality: Quality) -> Bool {
+  match quality {
+    :easing => @is_reversed
+    :spacing => @is_too_even
+    :holds => not @wrong_holds.is_empty()
+  }
+}
+
+// The qualities that the apprentice got wrong, with the most serious first.
+pub fn Verdict.faults(self) -> List<Quality> { Quality.all.filter(quality => @finds(quality)) }
+
+pub fn Verdict.passes(self) -> Bool { @stray_ticks.is_empty() and @wrong_holds.is_empty() }
+
+pub fn Verdict.in_betweens(self) -> Int { @drawings - 2 }
+
+pub fn Verdict.ticks_in_place(self) -> Int { @in_betweens() - @stray_ticks.size }
+
+pub fn Verdict.holds_right(self) -> Int { @drawings - @wrong_holds.size }
+
+// The percentage of ticks and holds that are right. It's rounded down, so only a pass gets 100.
+pub fn Verdict.score(self) -> Int {
+  100 * (@ticks_in_place() + @holds_right()) / (@in_betweens() + @drawings)
+}

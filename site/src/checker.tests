@@ -1,0 +1,60 @@
+import ./shots { reel }
+
+const holds = [6, 3, 3, 3, 9]
+
+// The original's ticks are 20, 24 and 16 past the even 25, 50 and 75.
+fn check_ticks(ticks: [Int]) -> Verdict {
+  check_chart(Chart.written(ticks, holds), Chart.written([45, 74, 91], holds))
+}
+
+test "a tick may be five percent out, but not six" {
+  expect check_ticks([40, 79, 91]).passes()
+  expect check_ticks([39, 80, 91]).stray_ticks == [
+    Slip { drawing: 1, mine: 390, original: 450 },
+    Slip { drawing: 2, mine: 800, original: 740 },
+  ]
+}
+
+test "easing the other way is reversed from a quarter of the strength, and below that is too even" {
+  expect check_ticks([9, 26, 55]).faults() == [:easing]
+  expect check_ticks([20, 44, 71]).faults() == [:easing]
+  expect check_ticks([21, 44, 71]).faults() == [:spacing]
+}
+
+test "easing the right way is too even below three quarters of the strength" {
+  expect check_ticks([39, 68, 87]).faults() == [:spacing]
+  expect check_ticks([40, 68, 87]).faults() == []
+}
+
+test "too much easing fails, but is neither reversed nor too even" {
+  verdict = check_ticks([70, 90, 98])
+  expect not verdict.passes() and verdict.faults() == []
+}
+
+test "wrong holds are found beside a fault in the ticks, and both count in the score" {
+  verdict = check_chart(Chart.written([25, 50, 90], [6, 2, 3, 4, 9]), reel[0].original)
+  expect verdict.faults() == [:spacing, :holds]
+  expect verdict.wrong_holds
+    == [Slip { drawing: 1, mine: 2, original: 3 }, Slip { drawing: 3, mine: 4, original: 3 }]
+  expect (verdict.ticks_in_place(), verdict.holds_right(), verdict.score()) == (1, 3, 50)
+}
+
+// Each tick is moved to the far side of its even place, half as far as the original is from it.
+fn turned_round(original: Chart) -> Chart {
+  even = original.evened()
+  var turned = original
+  for i in 0..original.drawings() {
+    turned.move_tick(i, even.ticks[i] - (original.ticks[i] - even.ticks[i]) / 2)
+  }
+
+  turned
+}
+
+test "in every set shot, each mistake by itself gets just its own name" {
+  original = reel[each(0..8)].original
+  expect check_chart(original, original).score() == 100
+  expect check_chart(turned_round(original), original).faults() == [:easing]
+  expect check_chart(Chart(original.evened().ticks, original.edges), original).faults()
+    == [:spacing]
+  expect check_chart(Chart(original.ticks, original.evened().edges), original).faults() == [:holds]
+}

@@ -1,0 +1,16 @@
+import ./marks
+
+// The checker's notes describe a shot by its ease, so that has to be true of its ticks.
+fn has_its_ease(shot: Shot) -> Bool {
+  gaps = marks.gaps(shot.original.ticks)
+  (first, middle, last) = (gaps[0], gaps[gaps.size / 2], gaps[gaps.size - 1])
+  match shot.ease {
+    :slow_out => first < middle < last
+    :slow_in => last < middle < first
+    :slow_ends => middle > max(first, last)
+    :slow_middle => middle < min(first, last)
+  }
+}
+
+expect reel.all(has_its_ease)
+expect reel.map(shot => shot.original.frames()) == [24, 24, 24, 24, 24, 30, 30, 36]
