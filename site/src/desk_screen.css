@@ -1,0 +1,18 @@
+.desk {
+  display: grid;
+  grid-template: "shots sheet brief" auto "shots sheet notes" 1fr / 132px minmax(0, 1fr) 310px;
+  gap: 14px 20px;
+  align-items: start;
+}
+
+.sheet { grid-area: sheet }
+.brief { grid-area: brief; display: grid; gap: 4px }
+.brief h2 { font-size: 1.6rem }
+
+@media (max-width: 1180px) {
+  .desk { grid-template: "shots shots" auto "sheet brief" auto "sheet notes" 1fr / minmax(0, 1fr) 290px }
+}
+
+@media (max-width: 900px) {
+  .desk { grid-template: "shots" "brief" "sheet" "notes" / minmax(0, 1fr) }
+}

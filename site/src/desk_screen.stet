@@ -1,0 +1,24 @@
+// The screen where an apprentice watches a shot and rebuilds its chart.
+import ./desk
+import ./shot_list { ShotList }
+import ./viewer { Viewer }
+
+pub view DeskScreen() {
+  <div class="desk">
+    <ShotList/>
+    <div class="paper light sheet">
+      <Viewer/>
+    </div>
+    <Brief/>
+  </div>
+}
+
+view Brief() {
+  live original = desk.shot.original
+
+  <header class="brief">
+    <p class="eyebrow">"{@original.frames()} frames · {@original.drawings() - 2} in-betweens"</p>
+    <h2>{desk.shot.title}</h2>
+    <p class="muted">{desk.shot.brief}</p>
+  </header>
+}

@@ -1,0 +1,32 @@
+// Ways to read the page back, which the page tests share.
+import test_tabs { BrowserTab, css, wait }
+
+// How far a ball has gone, in percent. Its transform begins "translate(X Y)", and X is 110 at key
+// pose A and 610 at key pose B.
+pub fn ball_percent(tab: BrowserTab, selector: Str) -> F64 {
+  transform = tab.attribute(css(selector), "transform") else panic("it has no transform")
+  (x, _) = transform.replace("translate(", "").cut(' ')
+  ((x.to_float() else panic("its transform has another form")) - 110.0) / 5.0
+}
+
+// Watches the desk's next showing, and gives the ball's percentage at each of its frames.
+pub fn watch_ball(tab: BrowserTab, selector: Str) -> List<Int> {
+  var seen = Map<Text, Int>()
+  while counter(tab) != "Ready" { wait(20ms) }
+  while counter(tab) == "Ready" { wait(20ms) }
+  while counter(tab) != "Ready" {
+    seen[counter(tab)] = ball_percent(tab, selector).round().to_int_clamped(0, 100)
+    wait(20ms)
+  }
+
+  seen.values()
+}
+
+pub fn counter(tab: BrowserTab) -> Text { tab.texts(css(".counter"))[0] }
+
+// Each place, repeated for its hold.
+pub fn held(places: [Int], holds: [Int]) -> List<Int> {
+  var frames = List<Int>()
+  for i, place in places { frames.grow_by(holds[i], place) }
+  frames
+}

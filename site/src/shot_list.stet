@@ -1,0 +1,25 @@
+// The shots to choose from, each with a small picture.
+import ./cels { Cel }
+import ./desk
+import ./shots { reel }
+import ./stage { Stage }
+
+pub view ShotList() {
+  <nav aria-label="Shots">
+    for index, shot in reel key index {
+      <button
+        class="plain"
+        aria-label="Shot {index + 1}: {shot.title}"
+        aria-pressed={index == desk.shot_index}
+        on.click={desk.open_shot(index)}
+      >
+        <span class="picture" aria-hidden="true">
+          <Stage scene={shot.scene} label={shot.title}>
+            <Cel scene={shot.scene} distance={150 + index * 90} finish={:painted}/>
+          </Stage>
+        </span>
+        <span class="name"><b>"{index + 1}"</b>" {shot.title}"</span>
+      </button>
+    }
+  </nav>
+}
