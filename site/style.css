@@ -17,6 +17,7 @@
 }
 
 h1, h2, h3, p { margin: 0 }
+h2, h3 { font-family: var(--font-heading) }
 
 .app { max-width: 1380px; margin: 0 auto; padding: 0 20px 24px }
 
@@ -31,6 +32,11 @@ h1, h2, h3, p { margin: 0 }
   border-radius: 6px;
   box-shadow: 0 0 60px #ffe2a018;
 }
+
+.editor { padding: 8px 14px 0 }
+.editor > header { display: flex; flex-wrap: wrap; align-items: baseline; gap: 0 10px }
+.editor h3 { font-size: 1.1rem }
+.editor > header p { font-size: 0.82rem; color: var(--faint) }
 
 .eyebrow {
   font: 600 0.72rem/1.4 var(--font-sans);

@@ -1,3 +1,4 @@
+import widgets/tooltips { Tooltips }
 import ./desk_screen { DeskScreen }
 
 view Page() {
@@ -6,5 +7,6 @@ view Page() {
       <hgroup><h1>"Nakawari"</h1><p>"Spacing the in-between drawings"</p></hgroup>
     </header>
     <main><DeskScreen/></main>
+    <Tooltips/>
   </div>
 }

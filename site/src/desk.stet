@@ -1,21 +1,79 @@
-// The state of the apprentice's desk: the shot that's on it, and how that's being played.
+// The state of the apprentice's desk: their chart for each shot, and how the open one is played.
+import extra/undo { History }
+import ./attempt { Attempt, Change }
 import ./projector { Speed }
 import ./shots { reel }
 
+pub table Showing | label: Str {
+  original        | "Original"
+  mine            | "Mine"
+}
+
+var attempts = reel.map(shot => Attempt(shot))
+var history = History<Attempt>.new()
 pub var shot_index = 0
+
+// A drag is only laid over the attempt until it's dropped. So neighbors that it has pushed aside
+// spring back, and it's a single step to undo.
+var dragged: Change? = none
+
 pub var is_playing = true
 pub var speed = Speed.full
+pub var showing = Showing.original
+pub var has_onion_skin = true
 
-pub live shot = reel[@shot_index]
+live current = if @dragged is some(change) {
+  @attempts[@shot_index].after(change)
+} else {
+  @attempts[@shot_index]
+}
+
+pub live shot = @current.shot
+pub live chart = @current.chart
+pub live can_undo = @history.can_undo()
+pub live can_redo = @history.can_redo()
+
 live film = projector.projector(@shot.original.frames(), @speed, @is_playing)
 pub live frame = @film.frame
 
 pub fn open_shot(index: Int) {
+  cancel_drag()
+  if index != @shot_index { @history.clear() }
   @shot_index = index
+  play_from_start(:original)
+}
+
+pub fn drag(change: Change) { @dragged = change }
+
+pub fn cancel_drag() { @dragged = none }
+
+pub fn finish_drag() {
+  if @dragged is some(change) { make(change) }
+}
+
+pub fn make(take change: Change) {
+  cancel_drag()
+  @history.change(edit @attempts[@shot_index], it => it = it.after(change))
+}
+
+pub fn undo_change() {
+  cancel_drag()
+  @history.undo(edit @attempts[@shot_index])
+}
+
+pub fn redo_change() {
+  cancel_drag()
+  @history.redo(edit @attempts[@shot_index])
+}
+
+pub fn play_from_start(chosen: Showing) {
+  @showing = chosen
   @is_playing = true
   @film.rewind()
 }
 
 pub fn toggle_playing() { @is_playing = not @is_playing }
+
+pub fn toggle_onion_skin() { @has_onion_skin = not @has_onion_skin }
 
 pub fn set_speed(chosen: Speed) { @speed = chosen }

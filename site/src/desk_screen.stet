@@ -1,6 +1,7 @@
 // The screen where an apprentice watches a shot and rebuilds its chart.
 import ./desk
 import ./shot_list { ShotList }
+import ./tick_editor { TickEditor }
 import ./viewer { Viewer }
 
 pub view DeskScreen() {
@@ -8,6 +9,7 @@ pub view DeskScreen() {
     <ShotList/>
     <div class="paper light sheet">
       <Viewer/>
+      <TickEditor/>
     </div>
     <Brief/>
   </div>

@@ -30,3 +30,24 @@ pub fn held(places: [Int], holds: [Int]) -> List<Int> {
   for i, place in places { frames.grow_by(holds[i], place) }
   frames
 }
+
+// The apprentice's in-betweens, in percent.
+pub fn ticks(tab: BrowserTab) -> List<Int> {
+  var found = List<Int>()
+  for drawing in 1..=tab.count(css("[role=slider]")) {
+    text = tab.attribute("Tick {drawing}", "aria-valuenow") else panic("the tick has no value")
+    found.push(text.to_int() else panic("the tick's value isn't a number"))
+  }
+
+  found
+}
+
+// Moves the ticks into place with the arrow keys.
+pub fn set_ticks(tab: BrowserTab, goals: [Int]) {
+  for i, goal in goals {
+    distance = goal - ticks(tab)[i]
+    key = if distance < 0 { "left" } else { "right" }
+    for _ in 0..distance.abs() / 5 { tab.press_in("Tick {i + 1}", "shift+{key}") }
+    for _ in 0..distance.abs() % 5 { tab.press_in("Tick {i + 1}", key) }
+  }
+}

@@ -1,6 +1,6 @@
 nav { grid-area: shots; display: grid; gap: 7px }
 button { position: relative; display: grid; gap: 2px; padding: 0; text-align: start; background: none }
-.picture { display: block; overflow: hidden; border-radius: 4px; background: var(--paper); opacity: 0.5; transition: opacity 0.15s }
+.picture { display: block; overflow: hidden; border-radius: 4px; background: var(--paper); opacity: 0.7; transition: opacity 0.15s }
 .name { font-size: 0.76rem; white-space: nowrap; color: var(--muted-foreground) }
 button:hover .picture, [aria-pressed="true"] .picture { opacity: 1 }
 [aria-pressed="true"] .picture { box-shadow: 0 0 0 2px var(--primary) }

@@ -21,3 +21,8 @@
 }
 
 .play { min-width: 5.2rem }
+.tools { display: flex; gap: 2px; margin-inline-start: auto }
+
+.swatch { width: 9px; height: 9px; border-radius: 50% }
+.swatch-original { background: var(--blue) }
+.swatch-mine { background: var(--red) }

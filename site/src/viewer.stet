@@ -1,12 +1,34 @@
 // The desk's stage, and the controls that play it.
 import icons { Icon }
-import ./desk
+import ./cels { Cel }
+import ./desk { Showing }
+import ./guide { Guide }
+import ./tool_button { ToolButton }
 import ./projector { Speed }
 import ./stage { Motion, Stage }
 
 pub view Viewer() {
   live scene = desk.shot.scene
 
+  <PegBar/>
+  <Stage id="stage" scene={@scene} label={desk.shot.title}>
+    if desk.has_onion_skin {
+      for drawing, tick in desk.chart.ticks key drawing {
+        <Cel scene={@scene} distance={tick} finish={:onion}/>
+      }
+    }
+    <Guide scene={@scene} chart={desk.chart}/>
+    if desk.showing != :mine {
+      <Motion scene={@scene} chart={desk.shot.original} frame={desk.frame} finish={:painted}/>
+    }
+    if desk.showing != :original {
+      <Motion scene={@scene} chart={desk.chart} frame={desk.frame} finish={:pencil}/>
+    }
+  </Stage>
+  <div class="transport"><Playback/><Tools/></div>
+}
+
+view PegBar() {
   <div class="pegs">
     <span></span>
     <svg viewBox="0 0 200 10" aria-hidden="true">
@@ -22,27 +44,56 @@ pub view Viewer() {
       }
     </span>
   </div>
-  <Stage id="stage" scene={@scene} label={desk.shot.title}>
-    <Motion scene={@scene} chart={desk.shot.original} frame={desk.frame} finish={:painted}/>
-  </Stage>
-  <Transport/>
 }
 
-view Transport() {
-  <div class="transport">
-    <button class="small play" on.click={desk.toggle_playing()}>
-      if desk.is_playing {
-        <Icon name={icons.pause}/>"Pause"
-      } else {
-        <Icon name={icons.play}/>"Play"
-      }
-    </button>
-    <div class="segmented" role="group" aria-label="Speed">
-      for speed in Speed.all {
-        <button class="small" aria-pressed={speed == desk.speed} on.click={desk.set_speed(speed)}>
-          {speed.label}
-        </button>
-      }
-    </div>
+view Playback() {
+  <button class="small play" on.click={desk.toggle_playing()}>
+    if desk.is_playing {
+      <Icon name={icons.pause}/>"Pause"
+    } else {
+      <Icon name={icons.play}/>"Play"
+    }
+  </button>
+  <div class="segmented" role="group" aria-label="Speed">
+    for speed in Speed.all {
+      <button class="small" aria-pressed={speed == desk.speed} on.click={desk.set_speed(speed)}>
+        {speed.label}
+      </button>
+    }
+  </div>
+  <div class="segmented" role="group" aria-label="Show">
+    for showing in Showing.all {
+      <button
+        class="small"
+        aria-pressed={showing == desk.showing}
+        on.click={desk.play_from_start(showing)}
+      >
+        <i class="swatch swatch-{showing.name}"></i>{showing.label}
+      </button>
+    }
+  </div>
+}
+
+view Tools() {
+  <div class="tools">
+    <ToolButton
+      label="Onion skin"
+      icon={icons.layers}
+      aria-pressed={desk.has_onion_skin}
+      on.click={desk.toggle_onion_skin()}
+    />
+    <ToolButton
+      label="Undo"
+      icon={icons.undo_2}
+      disabled={not desk.can_undo}
+      on.click={desk.undo_change()}
+    />
+    <ToolButton
+      label="Redo"
+      icon={icons.redo_2}
+      disabled={not desk.can_redo}
+      on.click={desk.redo_change()}
+    />
+    <ToolButton label="Start over" icon={icons.eraser} on.click={desk.make(:start_over)}/>
   </div>
 }

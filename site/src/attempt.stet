@@ -1,0 +1,43 @@
+// An apprentice's chart for a shot, and every change that they can make to it.
+import ./chart { Chart, travel }
+import ./shots { Shot }
+
+pub type Change =
+  | move_tick(drawing: Int, distance: Int)
+  | move_edge(drawing: Int, frame: Int)
+  | lengthen(drawing: Int)
+  | shorten(drawing: Int)
+  | start_over
+
+pub type Attempt { pub readonly shot: Shot, pub readonly chart: Chart }
+  claim @chart.fits(@shot.original)
+
+// An attempt begins with even ticks and even holds, which give nothing away.
+pub fn Attempt.new(shot: Shot) -> Attempt { Attempt { shot, chart: shot.original.evened() } }
+
+pub fn Attempt.after(self, change: Change) -> Attempt {
+  claim result.shot == @shot
+
+  var chart = @chart
+  match change {
+    :move_tick(drawing, distance) => chart.move_tick(drawing, distance)
+    :move_edge(drawing, frame) => chart.move_edge(drawing, frame)
+    :lengthen(drawing) => chart.lengthen(drawing)
+    :shorten(drawing) => chart.shorten(drawing)
+    :start_over => chart = chart.evened()
+  }
+
+  Attempt { ..self, chart }
+}
+
+// This is about every Attempt that can exist, so it holds after any series of changes.
+pub proof fn keeps_the_shot(attempt: Attempt) {
+  spec ticks = attempt.chart.ticks
+  claim attempt.chart.holds().sum() == attempt.shot.original.frames()
+  claim ticks[0] == 0 and ticks[ticks.size - 1] == travel
+
+  // No drawing is lost, by getting no frames or by hiding behind its neighbor.
+  claim ticks.size == attempt.shot.original.drawings()
+  claim every hold in attempt.chart.holds() { hold >= 1 }
+  claim every i in 1..ticks.size { ticks[i - 1] < ticks[i] }
+}

@@ -1,0 +1,81 @@
+// The chart's ticks, which the apprentice drags or moves with the arrow keys.
+import icons { Icon }
+import page
+import ./chart { percent, travel }
+import ./desk
+import ./figures { TickLine }
+
+pub view TickEditor() {
+  <section class="editor" aria-label="Spacing">
+    <header>
+      <h3>"Spacing"</h3>
+      <p>"Drag each tick to show how far its drawing has moved."</p>
+    </header>
+    <div class="track" id="tick-track">
+      <TickLine chart={desk.chart}/>
+      <span class="key first" data-tip="Key poses never move">"A"<Icon name={icons.lock}/></span>
+      for drawing in 1..desk.chart.drawings() - 1 {
+        <Handle drawing={drawing} tick={desk.chart.ticks[drawing]}/>
+      }
+      <span class="key last" data-tip="Key poses never move">"B"<Icon name={icons.lock}/></span>
+    </div>
+  </section>
+}
+
+data Grab { pointer: Int, client_x: F64, tick: Int }
+
+// Only one tick is held at a time, so the handles share this.
+var grab: Grab? = none
+
+view Handle(drawing: Int, tick: Int) {
+  fn pick_up(event: PointerEvent) {
+    if event.button != 0 { return }
+    desk.finish_drag()
+    @grab = Grab { pointer: event.id, client_x: event.client_x, tick }
+  }
+
+  fn follow(event: PointerEvent) {
+    held = @grab else return
+    if held.pointer != event.id { return }
+    track = page.rect("#tick-track") else return
+    moved = (100.0 * (event.client_x - held.client_x) / track.width).round()
+    desk.drag(:move_tick(drawing, held.tick + moved.to_int_clamped(-100, 100) * percent))
+  }
+
+  fn nudge(event: KeyEvent) {
+    step = if event.shift { 5 * percent } else { percent }
+    goal = match event.key {
+      "ArrowLeft" | "ArrowDown" => tick - step
+      "ArrowRight" | "ArrowUp" => tick + step
+      "Home" => 0
+      "End" => travel
+      else => return
+    }
+
+    event.prevent_default()
+    desk.make(:move_tick(drawing, goal))
+  }
+
+  <div
+    class="handle"
+    class.low={drawing % 2 == 0}
+    style.left="{tick / percent}%"
+    role="slider"
+    tabindex="0"
+    aria-label="Tick {drawing}"
+    aria-valuenow={tick / percent}
+    aria-valuetext="{tick / percent}% of the way to B"
+    on.pointerdown={pick_up(event)}
+    on.pointermove={follow(event)}
+    on.pointerup={if @grab?.pointer == event.id { let_go(is_kept: true) }}
+    on.pointercancel={let_go(is_kept: false)}
+    on.keydown={if event.key == "Escape" { let_go(is_kept: false) } else { nudge(event) }}
+  >
+    <b>"{drawing}"</b>
+  </div>
+}
+
+fn let_go(is_kept: Bool) {
+  @grab = none
+  if is_kept { desk.finish_drag() } else { desk.cancel_drag() }
+}
