@@ -1,5 +1,6 @@
 // The screen where an apprentice watches a shot and rebuilds its chart.
 import ./desk
+import ./hold_editor { HoldEditor }
 import ./shot_list { ShotList }
 import ./tick_editor { TickEditor }
 import ./viewer { Viewer }
@@ -10,6 +11,7 @@ pub view DeskScreen() {
     <div class="paper light sheet">
       <Viewer/>
       <TickEditor/>
+      <HoldEditor/>
     </div>
     <Brief/>
   </div>

@@ -51,3 +51,18 @@ pub fn set_ticks(tab: BrowserTab, goals: [Int]) {
     for _ in 0..distance.abs() % 5 { tab.press_in("Tick {i + 1}", key) }
   }
 }
+
+pub fn holds(tab: BrowserTab) -> List<Int> {
+  tab.texts(css(".hold")).map(text => text.to_int() else panic("the hold isn't a number"))
+}
+
+// Sets the holds from left to right with their buttons, leaving key pose B whatever remains.
+pub fn set_holds(tab: BrowserTab, goals: [Int]) {
+  for drawing, goal in goals {
+    label = if drawing == 0 { "A" } else { "{drawing}" }
+    missing = goal - holds(tab)[drawing]
+    for _ in 0..missing.abs() {
+      tab.click("Hold {label} {if missing < 0 { "shorter" } else { "longer" }}")
+    }
+  }
+}

@@ -1,0 +1,48 @@
+import test_tabs { css, open_tab }
+import ./helpers { held, holds, set_holds, watch_ball }
+
+with test_tabs
+
+test "the sum, the strip and the playback all follow the holds" {
+  tab = open_tab("/")
+  expect tab.texts(css(".total")) == ["4 + 5 + 5 + 5 + 5 = 24 frames"]
+  set_holds(tab, [6, 1, 3, 2])
+  expect tab.texts(css(".total")) == ["6 + 1 + 3 + 2 + 12 = 24 frames"]
+  expect List.filled_by(5, i => tab.count(css("#strip .block:nth-child({i + 1}) i")))
+    == [6, 1, 3, 2, 12]
+  expect tab.texts(css(".editor .name"))
+    == ["A at 0%", "1 at 25%", "2 at 50%", "3 at 75%", "B at 100%"]
+  tab.click("Mine")
+  expect watch_ball(tab, "#stage .cel-pencil") == held([0, 25, 50, 75, 100], [6, 1, 3, 2, 12])
+}
+
+test "one drawing can take every spare frame, and no more" {
+  tab = open_tab("/")
+  for _ in 0..15 { tab.click("Hold 2 longer") }
+  expect holds(tab) == [1, 1, 20, 1, 1]
+  expect tab.is_disabled("Hold 2 longer") and tab.is_disabled("Hold A shorter")
+}
+
+test "an edge is dragged by whole frames, and pushes the others along" {
+  tab = open_tab("/")
+  frame = tab.bounding_box(css("#strip")).width / 24.0
+  tab.point_at(css("#strip"), 4.0 * frame, 14.0)
+  tab.pointer_down()
+  tab.point_at(css("#strip"), 24.0 * frame, 14.0)
+  expect holds(tab) == [20, 1, 1, 1, 1]
+  tab.point_at(css("#strip"), 6.7 * frame, 14.0)
+  tab.pointer_up()
+  expect holds(tab) == [7, 2, 5, 5, 5]
+  expect (tab.bounding_boxes(css("#strip .block"))[0].width - 7.0 * frame).abs() < 1.0
+  tab.click("Undo")
+  expect holds(tab) == [4, 5, 5, 5, 5]
+}
+
+test "an arrow key moves an edge by one frame, on a screen of any width" {
+  tab = open_tab("/")
+  tab.resize(each(360, 1600), 900)
+  tab.press_in("Frames before drawing B", "left")
+  expect holds(tab) == [4, 5, 5, 4, 6]
+  tab.press("left")
+  expect holds(tab) == [4, 5, 5, 3, 7]
+}
