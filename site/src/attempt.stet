@@ -1,5 +1,6 @@
 // An apprentice's chart for a shot, and every change that they can make to it.
 import ./chart { Chart, travel }
+import ./checker { Verdict, check_chart }
 import ./shots { Shot }
 
 pub type Change =
@@ -9,7 +10,11 @@ pub type Change =
   | shorten(drawing: Int)
   | start_over
 
-pub type Attempt { pub readonly shot: Shot, pub readonly chart: Chart }
+pub type Attempt {
+  pub readonly shot: Shot,
+  pub readonly chart: Chart,
+  pub readonly is_handed_in: Bool = false,
+}
   claim @chart.fits(@shot.original)
 
 // An attempt begins with even ticks and even holds, which give nothing away.
@@ -18,6 +23,10 @@ pub fn Attempt.new(shot: Shot) -> Attempt { Attempt { shot, chart: shot.original
 pub fn Attempt.after(self, change: Change) -> Attempt {
   claim result.shot == @shot
 
+  // The original's chart is on show after a hand-in, so the apprentice's is locked.
+  claim if @is_handed_in { result == self }
+
+  if @is_handed_in { return self }
   var chart = @chart
   match change {
     :move_tick(drawing, distance) => chart.move_tick(drawing, distance)
@@ -28,6 +37,14 @@ pub fn Attempt.after(self, change: Change) -> Attempt {
   }
 
   Attempt { ..self, chart }
+}
+
+pub fn Attempt.hand_in(edit self) { @is_handed_in = true }
+
+pub fn Attempt.take_back(edit self) { @is_handed_in = false }
+
+pub fn Attempt.verdict(self) -> Verdict? {
+  if @is_handed_in { check_chart(@chart, @shot.original) } else { none }
 }
 
 // This is about every Attempt that can exist, so it holds after any series of changes.

@@ -7,6 +7,7 @@ import ./shots { reel }
 pub table Showing | label: Str {
   original        | "Original"
   mine            | "Mine"
+  both            | "Both"
 }
 
 var attempts = reel.map(shot => Attempt(shot))
@@ -30,6 +31,8 @@ live current = if @dragged is some(change) {
 
 pub live shot = @current.shot
 pub live chart = @current.chart
+pub live verdict = @current.verdict()
+pub live is_handed_in = @current.is_handed_in
 pub live can_undo = @history.can_undo()
 pub live can_redo = @history.can_redo()
 
@@ -40,7 +43,27 @@ pub fn open_shot(index: Int) {
   cancel_drag()
   if index != @shot_index { @history.clear() }
   @shot_index = index
-  play_from_start(:original)
+  present()
+}
+
+pub fn open_next_shot() { open_shot((@shot_index + 1) % @attempts.size) }
+
+pub fn hand_in() {
+  finish_drag()
+  @attempts[@shot_index].hand_in()
+  @history.clear()
+  present()
+}
+
+pub fn retake() {
+  @attempts[@shot_index].take_back()
+  present()
+}
+
+// On a phone, the buttons that lead here are far below the stage.
+fn present() {
+  play_from_start(if @is_handed_in { :both } else { :original })
+  Window.scroll_into_view("stage")
 }
 
 pub fn drag(change: Change) { @dragged = change }
@@ -70,6 +93,12 @@ pub fn play_from_start(chosen: Showing) {
   @showing = chosen
   @is_playing = true
   @film.rewind()
+}
+
+// Pauses on the next frame or the one before, going round at the ends.
+pub fn step_frame(direction: Int) {
+  @is_playing = false
+  @film.go_to(if @frame < 0 { 0 } else { (@frame + direction).floor_mod(@chart.frames()) })
 }
 
 pub fn toggle_playing() { @is_playing = not @is_playing }

@@ -5,7 +5,8 @@
   align-items: start;
 }
 
-.sheet { grid-area: sheet }
+.sheet { grid-area: sheet; position: relative }
+.notes { grid-area: notes; display: grid; gap: 18px }
 .brief { grid-area: brief; display: grid; gap: 4px }
 .brief h2 { font-size: 1.6rem }
 

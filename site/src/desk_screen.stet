@@ -1,6 +1,7 @@
 // The screen where an apprentice watches a shot and rebuilds its chart.
 import ./desk
 import ./hold_editor { HoldEditor }
+import ./notes { Notes }
 import ./shot_list { ShotList }
 import ./tick_editor { TickEditor }
 import ./viewer { Viewer }
@@ -14,6 +15,7 @@ pub view DeskScreen() {
       <HoldEditor/>
     </div>
     <Brief/>
+    <div class="notes"><Notes/></div>
   </div>
 }
 

@@ -66,3 +66,9 @@ pub fn set_holds(tab: BrowserTab, goals: [Int]) {
     }
   }
 }
+
+pub fn hand_in(tab: BrowserTab, places: [Int], frames: [Int]) {
+  set_ticks(tab, places)
+  set_holds(tab, frames)
+  tab.click("Hand it in")
+}

@@ -45,3 +45,6 @@ button { display: grid; place-content: center; height: 30px; border-radius: 5px 
 button:hover:enabled { background: var(--rule) }
 button:disabled { opacity: 0.25 }
 button :global(svg) { width: 14px; height: 14px }
+
+.original { color: var(--blue) }
+.answer { grid-column: 1 / -1; padding-block: 2px; font-size: 0.76rem; border-top: 1px solid var(--rule) }

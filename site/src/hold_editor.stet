@@ -33,6 +33,7 @@ pub view HoldEditor() {
 
 view Strip() {
   <div class="strip" id="strip">
+    if desk.is_handed_in { <Exposure class="original" chart={desk.shot.original}/> }
     <Exposure chart={desk.chart}/>
     if desk.frame >= 0 {
       <div
@@ -41,8 +42,10 @@ view Strip() {
         style.width="{share(desk.chart, 1)}%"
       ></div>
     }
-    for drawing in 1..desk.chart.drawings() {
-      <Edge drawing={drawing} frame={desk.chart.edges[drawing]}/>
+    if not desk.is_handed_in {
+      for drawing in 1..desk.chart.drawings() {
+        <Edge drawing={drawing} frame={desk.chart.edges[drawing]}/>
+      }
     }
   </div>
 }
@@ -92,7 +95,7 @@ view Stepper(drawing: Int, label: Str, tick: Int, hold: Int) {
     <button
       class="plain"
       aria-label="Hold {label} shorter"
-      disabled={hold == 1}
+      disabled={desk.is_handed_in or hold == 1}
       on.click={desk.make(:shorten(drawing))}
     >
       <Icon name={icons.minus}/>
@@ -101,10 +104,18 @@ view Stepper(drawing: Int, label: Str, tick: Int, hold: Int) {
     <button
       class="plain"
       aria-label="Hold {label} longer"
-      disabled={hold == @longest}
+      disabled={desk.is_handed_in or hold == @longest}
       on.click={desk.make(:lengthen(drawing))}
     >
       <Icon name={icons.plus}/>
     </button>
+    if desk.is_handed_in {
+      original = desk.shot.original
+      <span class="original answer">
+        <span class="sr-only">"Original: "</span>
+        "{original.ticks[drawing] / percent}% for "
+        <b>"{original.holds()[drawing]}"</b>
+      </span>
+    }
   </li>
 }

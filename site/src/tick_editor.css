@@ -1,6 +1,10 @@
 /* These margins put the chart's ends straight below a ball's key poses on the stage. */
 .track { position: relative; height: 88px; margin-inline: calc(15.28% - 10px); color: var(--red) }
 
+.original { height: 36px; color: var(--blue) }
+.threads { position: absolute; top: 38px; width: 100%; height: 20px }
+.threads line { stroke: var(--graphite); stroke-dasharray: 3 3; vector-effect: non-scaling-stroke }
+
 .key {
   position: absolute;
   top: 18px;
@@ -35,6 +39,7 @@
   user-select: none;
 }
 
+.handle[aria-disabled="true"] { opacity: 1; pointer-events: none }
 .low { z-index: 1; height: 68px }
 
 .handle b {

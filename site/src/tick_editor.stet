@@ -9,8 +9,13 @@ pub view TickEditor() {
   <section class="editor" aria-label="Spacing">
     <header>
       <h3>"Spacing"</h3>
-      <p>"Drag each tick to show how far its drawing has moved."</p>
+      if desk.is_handed_in {
+        <p>"The original's chart is blue, and yours is red."</p>
+      } else {
+        <p>"Drag each tick to show how far its drawing has moved."</p>
+      }
     </header>
+    if desk.is_handed_in { <OriginalTicks/> }
     <div class="track" id="tick-track">
       <TickLine chart={desk.chart}/>
       <span class="key first" data-tip="Key poses never move">"A"<Icon name={icons.lock}/></span>
@@ -20,6 +25,20 @@ pub view TickEditor() {
       <span class="key last" data-tip="Key poses never move">"B"<Icon name={icons.lock}/></span>
     </div>
   </section>
+}
+
+// A thread joins each of the original's ticks to the apprentice's tick for the same drawing.
+view OriginalTicks() {
+  live original = desk.shot.original
+
+  <div class="track original">
+    <TickLine chart={@original}/>
+    <svg class="threads" viewBox="0 0 {travel} 10" preserveAspectRatio="none" aria-hidden="true">
+      for drawing in 1..@original.drawings() - 1 {
+        <line x1={@original.ticks[drawing]} x2={desk.chart.ticks[drawing]} y2="10"/>
+      }
+    </svg>
+  </div>
 }
 
 data Grab { pointer: Int, client_x: F64, tick: Int }
@@ -62,6 +81,7 @@ view Handle(drawing: Int, tick: Int) {
     style.left="{tick / percent}%"
     role="slider"
     tabindex="0"
+    aria-disabled={desk.is_handed_in}
     aria-label="Tick {drawing}"
     aria-valuenow={tick / percent}
     aria-valuetext="{tick / percent}% of the way to B"

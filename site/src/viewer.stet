@@ -12,7 +12,7 @@ pub view Viewer() {
 
   <PegBar/>
   <Stage id="stage" scene={@scene} label={desk.shot.title}>
-    if desk.has_onion_skin {
+    if desk.has_onion_skin and not desk.is_handed_in {
       for drawing, tick in desk.chart.ticks key drawing {
         <Cel scene={@scene} distance={tick} finish={:onion}/>
       }
@@ -25,7 +25,15 @@ pub view Viewer() {
       <Motion scene={@scene} chart={desk.chart} frame={desk.frame} finish={:pencil}/>
     }
   </Stage>
-  <div class="transport"><Playback/><Tools/></div>
+  if desk.verdict is some(verdict) {
+    <p class="stamp" class.passed={verdict.passes()}>
+      if verdict.passes() { "OK" } else { "Retake" }
+    </p>
+  }
+  <div class="transport">
+    <Playback/>
+    if desk.is_handed_in { <FrameSteps/> } else { <Tools/> }
+  </div>
 }
 
 view PegBar() {
@@ -63,6 +71,7 @@ view Playback() {
   </div>
   <div class="segmented" role="group" aria-label="Show">
     for showing in Showing.all {
+      if showing == :both and not desk.is_handed_in { continue }
       <button
         class="small"
         aria-pressed={showing == desk.showing}
@@ -95,5 +104,12 @@ view Tools() {
       on.click={desk.redo_change()}
     />
     <ToolButton label="Start over" icon={icons.eraser} on.click={desk.make(:start_over)}/>
+  </div>
+}
+
+view FrameSteps() {
+  <div class="tools">
+    <ToolButton label="Previous frame" icon={icons.step_back} on.click={desk.step_frame(-1)}/>
+    <ToolButton label="Next frame" icon={icons.step_forward} on.click={desk.step_frame(1)}/>
   </div>
 }

@@ -1,0 +1,92 @@
+// The first shot's original has ticks at 45, 75 and 92, and holds of 6, 3, 3, 3 and 9.
+import test_tabs { css, open_tab, wait }
+import ./helpers { ball_percent, counter, hand_in, held, ticks, watch_ball }
+
+with test_tabs
+
+test "an untouched chart is too even, and has the wrong holds" {
+  tab = open_tab("/")
+  tab.click("Hand it in")
+  expect tab.texts(css(".stamp, .score, .tally"))
+    == ["Retake", "0%", "0 of 3 ticks in place · 0 of 5 holds right"]
+  expect tab.texts(css(".remark")) == [
+    "Spacing too even. The original starts fast and slows down, so its ticks crowd toward B. Yours are too alike, which looks mechanical.",
+    "Wrong holds. Held too long: 1, 2, 3. Gone too soon: A, B.",
+  ]
+}
+
+test "a chart that's back to front has reversed easing" {
+  tab = open_tab("/")
+  hand_in(tab, [10, 25, 55], [6, 3, 3, 3])
+  expect tab.texts(css(".score, .tally, .remark b"))
+    == ["62%", "0 of 3 ticks in place · 5 of 5 holds right", "Reversed easing."]
+}
+
+test "ticks that have the right shape but stray are named" {
+  tab = open_tab("/")
+  hand_in(tab, [55, 75, 85], [6, 3, 3, 3])
+  expect tab.texts(css(".remark"))
+    == ["Ticks out of place. Tick 1 is 10% too near B. Tick 3 is 7% too near A."]
+}
+
+test "a close chart passes, and leads on to a clean sheet" {
+  tab = open_tab("/")
+  hand_in(tab, [40, 75, 95], [6, 3, 3, 3])
+  expect tab.texts(css(".stamp, .score, .remark b")) == ["OK", "100%", "Passed."]
+  tab.click("Next shot")
+  expect tab.texts(css("h2, .stamp")) == ["The big drum"]
+}
+
+test "the apprentice's version is replayed over the original, and can be stepped through" {
+  tab = open_tab("/")
+  tab.click("Hand it in")
+  expect watch_ball(tab, "#stage .cel-painted") == held([0, 45, 75, 92, 100], [6, 3, 3, 3, 9])
+  expect watch_ball(tab, "#stage .cel-painted ~ .cel-pencil")
+    == held([0, 25, 50, 75, 100], [4, 5, 5, 5, 5])
+  for _ in 0..7 { tab.click("Next frame") }
+  wait(1s)
+  expect counter(tab) == "Frame 7 / 24"
+  expect (ball_percent(tab, "#stage .cel-painted"), ball_percent(tab, ".cel-pencil"))
+    == (45.0, 25.0)
+  for _ in 0..7 { tab.click("Previous frame") }
+  expect counter(tab) == "Frame 24 / 24"
+}
+
+test "the original's chart shows only while the apprentice's is locked" {
+  tab = open_tab("/")
+  expect tab.count(css(".original")) == 0 and not tab.is_visible("Both")
+  hand_in(tab, [30], [])
+  expect tab.is_visible("Both")
+  expect tab.attribute(css(".original .ticks"), "d")
+    == "M0 22v16M450 22v16M750 22v16M920 22v16M1000 22v16"
+  expect tab.count(css(".original .block:last-child i")) == 9
+  expect tab.texts(css(".answer"))[..2] == ["Original: 0% for 6", "Original: 45% for 3"]
+  tab.focus("Tick 1")
+  tab.press("right")
+  expect ticks(tab) == [30, 50, 75] and tab.is_disabled("Hold 1 longer")
+
+  tab.click("Revise it")
+  expect tab.count(css(".original, .cel-pencil")) == 0 and not tab.is_visible("Both")
+  tab.press_in("Tick 1", "right")
+  expect ticks(tab) == [31, 50, 75]
+}
+
+test "shots of different lengths can be left and come back to while they're handed in" {
+  tab = open_tab("/")
+  tab.click("Hand it in")
+  tab.click("Shot 8: Over the rooftops")
+  tab.click("Hand it in")
+  wait(1900ms)
+  expect tab.count(css(".answer")) == 9
+  tab.click("Shot 1: Rolling to rest")
+  expect tab.count(css(".answer")) == 5 and tab.count(css("#stage .cel")) == 2
+}
+
+test "on a phone, handing in brings the replay into view" {
+  tab = open_tab("/")
+  tab.resize(390, 600)
+  tab.click("Hand it in")
+  wait(1s)
+  expect -1.0 <= tab.bounding_box(css("#stage")).y < 450.0
+  expect not tab.overflows_horizontally(css("html"))
+}

@@ -1,0 +1,54 @@
+// Puts the checker's verdict into words.
+import ./chart { percent }
+import ./checker { Slip, Verdict }
+import ./quality { Quality }
+import ./shots { Shot }
+
+pub data Remark { key title: Text, detail: Text }
+
+pub fn remarks_on(verdict: Verdict, shot: Shot) -> List<Remark> {
+  // Nobody is sent back for a retake without being told why.
+  claim if not verdict.passes() { result.size > 0 }
+
+  var remarks = List<Remark>()
+  eased = "The original {shot.ease.motion}, so its ticks crowd {shot.ease.crowding}."
+  if verdict.finds(:easing) {
+    remarks.push(Remark {
+      title: Quality.easing.mistake,
+      detail: "{eased} Yours go the opposite way.",
+    })
+  } else if verdict.finds(:spacing) {
+    remarks.push(Remark {
+      title: Quality.spacing.mistake,
+      detail: "{eased} Yours are too alike, which looks mechanical.",
+    })
+  } else if not verdict.stray_ticks.is_empty() {
+    sentences = verdict.stray_ticks.map(describe_tick)
+    remarks.push(Remark { title: "Ticks out of place", detail: sentences.join(" ") })
+  }
+
+  if verdict.finds(:holds) {
+    remarks.push(Remark {
+      title: Quality.holds.mistake,
+      detail: describe_holds(verdict.wrong_holds, shot),
+    })
+  }
+
+  remarks
+}
+
+fn describe_tick(slip: Slip) -> Text {
+  side = if slip.mine < slip.original { "A" } else { "B" }
+  "Tick {slip.drawing} is {(slip.mine - slip.original).abs() / percent}% too near {side}."
+}
+
+// Both charts have the same frames, so if one hold is too long then another is too short.
+fn describe_holds(slips: [Slip], shot: Shot) -> Text {
+  long = labels(slips.filter(slip => slip.mine > slip.original), shot)
+  short = labels(slips.filter(slip => slip.mine < slip.original), shot)
+  "Held too long: {long}. Gone too soon: {short}."
+}
+
+fn labels(slips: [Slip], shot: Shot) -> Text {
+  slips.map(slip => shot.original.label(slip.drawing)).join(", ")
+}
