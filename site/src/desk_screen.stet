@@ -1,5 +1,6 @@
 // The screen where an apprentice watches a shot and rebuilds its chart.
 import ./desk
+import ./graph { Graph }
 import ./hold_editor { HoldEditor }
 import ./notes { Notes }
 import ./shot_list { ShotList }
@@ -15,7 +16,7 @@ pub view DeskScreen() {
       <HoldEditor/>
     </div>
     <Brief/>
-    <div class="notes"><Notes/></div>
+    <div class="notes"><Notes/><Graph/></div>
   </div>
 }
 

@@ -1,0 +1,31 @@
+// Distance against time. Each drawing is a step, as high as its tick and as wide as its hold.
+import ./chart { Chart, travel }
+import ./desk
+
+pub view Graph() {
+  live frames = desk.chart.frames()
+
+  <figure class="paper light">
+    <div class="poses" aria-hidden="true"><b>"B"</b><b>"A"</b></div>
+    <svg
+      viewBox="0 0 {@frames} {travel}"
+      preserveAspectRatio="none"
+      role="img"
+      aria-label="Distance against time"
+    >
+      <path class="grid" d={List.filled_by(@frames + 1, frame => "M{frame} 0V{travel}").join("")}/>
+      if desk.frame >= 0 { <rect x={desk.frame} width="1" height={travel}/> }
+      if desk.is_handed_in {
+        <path class="original steps" d={steps(desk.shot.original)}/>
+      }
+      <path class="mine steps" d={steps(desk.chart)}/>
+    </svg>
+    <figcaption>"Distance against time. Steeper is faster."</figcaption>
+  </figure>
+}
+
+fn steps(chart: Chart) -> Text {
+  var path = "M0 {travel}"
+  for drawing, tick in chart.ticks { path.add("V{travel - tick}H{chart.edges[drawing + 1]}") }
+  path
+}
