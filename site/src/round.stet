@@ -1,0 +1,83 @@
+// A round of comparisons, all in one quality.
+import ./chart { Chart }
+import ./pairs { MiddleDrawing, Pair }
+import ./quality { Quality }
+import ./shots { Scene }
+import ./staircase { Level, Staircase, top_level }
+
+pub const round_length = 10
+
+pub table Clip | number: Int {
+  first        | 1
+  second       | 2
+}
+
+// All that's left to chance about a pair.
+pub data Deal { scene: Scene, wanted: Clip, late: MiddleDrawing }
+
+pub data Answer { level: Level, is_right: Bool }
+
+// `level` is that of the pair on show. It lags behind the staircase from an answer until the next
+// deal.
+pub type Round {
+  pub readonly quality: Quality,
+  pub readonly staircase: Staircase,
+  pub readonly level: Level,
+  pub readonly deal: Deal,
+  pub readonly picked: Clip? = none,
+  pub readonly answers: List<Answer> = [],
+}
+  claim if @picked is none { @level == @staircase.level and @answers.size < round_length }
+  claim @answers.size <= round_length
+
+pub fn Round.new(quality: Quality, staircase: Staircase, deal: Deal) -> Round {
+  Round { quality, staircase, level: staircase.level, deal }
+}
+
+pub fn Round.pair(self) -> Pair {
+  claim result.quality == @quality
+
+  Pair(@quality, @level, @deal.late)
+}
+
+pub fn Round.chart_of(self, clip: Clip) -> Chart {
+  if clip == @deal.wanted { @pair().wanted } else { @pair().other }
+}
+
+// Returns false if the pair has been answered already, since only the first answer counts.
+pub fn Round.pick(edit self, clip: Clip) -> Bool {
+  spec is_miss = clip != (old @deal).wanted
+  claim result == (old @picked is none)
+  claim if result { @staircase == (old @staircase).after(not is_miss) } else { self == old self }
+  claim @quality == old @quality and @level == old @level and @deal == old @deal
+
+  if @picked is not none { return false }
+  is_right = clip == @deal.wanted
+  @picked = clip
+  @answers.push(Answer { level: @level, is_right })
+  @staircase = @staircase.after(is_right)
+  true
+}
+
+// Moves on, unless this pair is unanswered or was the last.
+pub fn Round.deal_next(edit self, deal: Deal) {
+  claim @staircase == old @staircase and @quality == old @quality
+
+  if @picked is none or @is_over() { return }
+  @picked = none
+  @level = @staircase.level
+  @deal = deal
+}
+
+pub fn Round.is_over(self) -> Bool { @answers.size == round_length }
+
+pub fn Round.right_count(self) -> Int { @answers.count(answer => answer.is_right) }
+
+// What the latest answer does to the next pair.
+pub fn Round.consequence(self) -> Text {
+  if @staircase.level > @level { return "That's two in a row, so the difference shrinks." }
+  if @staircase.level < @level { return "The difference grows." }
+  if @picked != @deal.wanted { return "The difference is already as wide as it goes." }
+  if @level == top_level { return "The difference is already as fine as it goes." }
+  "Get the next one too, and the difference shrinks."
+}
