@@ -26,6 +26,8 @@ h2, h3 { font-family: var(--font-heading) }
 .masthead h1 { font-size: 1.7rem; color: var(--paper) }
 .masthead p { margin: 0; white-space: nowrap }
 
+[role="tabpanel"] { margin: 0; padding: 0 }
+
 .paper {
   color: var(--graphite);
   background: var(--paper);

@@ -1,6 +1,7 @@
 // The state of the apprentice's desk: their chart for each shot, and how the open one is played.
 import extra/undo { History }
 import ./attempt { Attempt, Change }
+import ./navigation
 import ./projector { Speed }
 import ./shots { reel }
 
@@ -36,7 +37,9 @@ pub live is_handed_in = @current.is_handed_in
 pub live can_undo = @history.can_undo()
 pub live can_redo = @history.can_redo()
 
-live film = projector.projector(@shot.original.frames(), @speed, @is_playing)
+live film =
+  projector.projector(@shot.original.frames(), @speed, @is_playing and navigation.screen == :desk)
+
 pub live frame = @film.frame
 
 pub fn open_shot(index: Int) {

@@ -72,3 +72,24 @@ pub fn hand_in(tab: BrowserTab, places: [Int], frames: [Int]) {
   set_holds(tab, frames)
   tab.click("Hand it in")
 }
+
+// Which clip is further along at its 16th frame. In an easing pair, that's the one that slows down.
+// Every scene's moving part turns clockwise as it goes, so its angle will do for its distance.
+pub fn clip_that_slows(tab: BrowserTab) -> Int {
+  wait(1150ms)
+  first = angle(tab, ".clip-first .cel")
+  wait(1917ms)
+  if first > angle(tab, ".clip-second .cel") { 1 } else { 2 }
+}
+
+fn angle(tab: BrowserTab, selector: Str) -> F64 {
+  transform = tab.attribute(css(selector), "transform") else panic("it has no transform")
+  (_, degrees) = transform.cut_last('(')
+  (degrees else "").replace(")", "").to_float() else panic("its transform has another form")
+}
+
+// Watches an easing pair, and answers it.
+pub fn answer(tab: BrowserTab, is_right: Bool) {
+  slowing = clip_that_slows(tab)
+  tab.click("It's clip {if is_right { slowing } else { 3 - slowing }}")
+}

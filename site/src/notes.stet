@@ -3,6 +3,7 @@ import icons { Icon }
 import ./chart { percent }
 import ./checker { Verdict, tolerance }
 import ./desk
+import ./eye
 import ./remarks { remarks_on }
 
 pub view Notes() {
@@ -47,6 +48,11 @@ view Corrections(verdict: Verdict) {
 }
 
 view NextSteps(verdict: Verdict) {
+  for i, quality in verdict.faults() key quality {
+    <button class.primary={i == 0} on.click={eye.train(quality)}>
+      <Icon name={icons.eye}/>"Train your eye for {quality.name}"
+    </button>
+  }
   <div class="onward">
     <button on.click={desk.retake()}><Icon name={icons.pencil}/>"Revise it"</button>
     <button class.primary={verdict.passes()} on.click={desk.open_next_shot()}>

@@ -1,0 +1,71 @@
+// The state of eye training: the round that's under way, and which of its clips is playing.
+import ./navigation
+import ./projector { leader }
+import ./quality { Quality }
+import ./round { Clip, Deal, Round }
+import ./shots { Scene }
+import ./staircase { Staircase }
+
+pub var staircases = Quality.all.map(_ => Staircase {})
+pub var current = Round(:easing, Staircase {}, random_deal())
+pub var is_playing = true
+
+pub live is_answered = @current.picked is not none
+live clip_frames = @current.pair().wanted.frames()
+
+// The clips take turns, since side by side one would simply be seen to trail the other. Once
+// they're answered they play together, for that very reason.
+live second_start = if @is_answered { 0 } else { @clip_frames + leader }
+
+live film = projector.projector(
+  @second_start + @clip_frames,
+  :full,
+  @is_playing and navigation.screen == :eye,
+)
+
+pub fn frame_of(clip: Clip) -> Int {
+  if clip == :first { @film.frame } else { @film.frame - @second_start }
+}
+
+fn random_deal() -> Deal {
+  Deal {
+    scene: Scene.all[Random.below(Scene.all.size)],
+    wanted: Clip.all[Random.below(2)],
+    late: 3 + Random.below(5),
+  }
+}
+
+pub fn start_round(quality: Quality) {
+  @current = Round(quality, @staircases[Int(quality)], random_deal())
+  present()
+}
+
+// Takes up a round in this quality if one is under way, and otherwise starts one.
+pub fn train(quality: Quality) {
+  if quality != @current.quality or @current.is_over() { start_round(quality) }
+  navigation.go_to(:eye)
+}
+
+pub fn pick(clip: Clip) {
+  if not @current.pick(clip) { return }
+  @staircases[Int(@current.quality)] = @current.staircase
+  play_from_start()
+}
+
+pub fn next_pair() {
+  @current.deal_next(random_deal())
+  present()
+}
+
+pub fn toggle_playing() { @is_playing = not @is_playing }
+
+// On a phone, the buttons that lead here are below both clips.
+fn present() {
+  play_from_start()
+  Window.scroll_into_view("question")
+}
+
+fn play_from_start() {
+  @is_playing = true
+  @film.rewind()
+}

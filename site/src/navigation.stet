@@ -1,0 +1,12 @@
+// Which screen is showing.
+pub table Screen | label: Str {
+  desk           | "Rebuild a shot"
+  eye            | "Train your eye"
+}
+
+pub var screen = Screen.desk
+
+pub fn go_to(chosen: Screen) {
+  @screen = chosen
+  Window.scroll_into_view("masthead")
+}
