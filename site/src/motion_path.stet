@@ -11,17 +11,18 @@ data Pose { x: F64, y: F64, degrees: F64, reach: F64 = 0.0 }
 
 fn pose(scene: Scene, distance: Int) -> Pose {
   part = F64(distance) / F64(travel)
-  across = 110.0 + 500.0 * part
   match scene {
-    :temari => Pose { x: across, y: 222.0, degrees: 360.0 * part }
-    :balloon => Pose {
-      x: across,
-      y: 202.0 - 560.0 * part * (1.0 - part),
-      degrees: 80.0 * part - 40.0,
-    }
+    :temari => Pose { x: 110.0 + 500.0 * part, y: 222.0, degrees: 360.0 * part }
+    :balloon => balloon_pose(117.0 * part - 58.5)
     :drum => Pose { x: 340.0, y: 178.0, degrees: 120.0 * part - 100.0, reach: 146.0 }
     :cat => Pose { x: 372.0, y: 198.0, degrees: 95.0 * part - 78.0, reach: 146.0 }
   }
+}
+
+// The balloon follows a circle. On a parabola, even ticks wouldn't give it an even speed.
+fn balloon_pose(degrees: F64) -> Pose {
+  angle = degrees * pi / 180.0
+  Pose { x: 360.0 + 293.0 * angle.sin(), y: 355.0 - 293.0 * angle.cos(), degrees }
 }
 
 // The SVG transform that puts the moving part in place.
@@ -55,3 +56,12 @@ expect placement(:balloon, 500) == "translate(360.0 62.0) rotate(0.0)"
 expect placement(:drum, 250) == "translate(340.0 178.0) rotate(-70.0)"
 expect placement(:cat, 1000) == "translate(372.0 198.0) rotate(17.0)"
 expect beside(:temari, 0, 10.0) == Point { x: 110.0, y: 212.0 }
+
+test "in every scene, even ticks are evenly spaced on the stage" (scene: Scene) {
+  steps = List.filled_by(10, i => {
+    (from, to) = (point_on(scene, i * 100), point_on(scene, i * 100 + 100))
+    (to.x - from.x).hypot(to.y - from.y)
+  })
+
+  expect steps.all(step => (step - steps[0]).abs() < 0.01)
+}
