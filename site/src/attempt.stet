@@ -20,23 +20,20 @@ pub type Attempt {
 // An attempt begins with even ticks and even holds, which give nothing away.
 pub fn Attempt.new(shot: Shot) -> Attempt { Attempt { shot, chart: shot.original.evened() } }
 
-pub fn Attempt.after(self, change: Change) -> Attempt {
-  claim result.shot == @shot
+pub fn Attempt.apply(edit self, change: Change) {
+  claim @shot == old @shot
 
   // The original's chart is on show after a hand-in, so the apprentice's is locked.
-  claim if @is_handed_in { result == self }
+  claim if old @is_handed_in { self == old self }
 
-  if @is_handed_in { return self }
-  var chart = @chart
+  if @is_handed_in { return }
   match change {
-    :move_tick(drawing, distance) => chart.move_tick(drawing, distance)
-    :move_edge(drawing, frame) => chart.move_edge(drawing, frame)
-    :lengthen(drawing) => chart.lengthen(drawing)
-    :shorten(drawing) => chart.shorten(drawing)
-    :start_over => chart = chart.evened()
+    :move_tick(drawing, distance) => @chart.move_tick(drawing, distance)
+    :move_edge(drawing, frame) => @chart.move_edge(drawing, frame)
+    :lengthen(drawing) => @chart.lengthen(drawing)
+    :shorten(drawing) => @chart.shorten(drawing)
+    :start_over => @chart = @shot.original.evened()
   }
-
-  Attempt { ..self, chart }
 }
 
 pub fn Attempt.hand_in(edit self) { @is_handed_in = true }

@@ -24,12 +24,7 @@ pub var speed = Speed.full
 pub var showing = Showing.original
 pub var has_onion_skin = true
 
-live current = if @dragged is some(change) {
-  @attempts[@shot_index].after(change)
-} else {
-  @attempts[@shot_index]
-}
-
+live current = with_drag(@attempts[@shot_index])
 pub live shot = @current.shot
 pub live chart = @current.chart
 pub live verdict = @current.verdict()
@@ -69,6 +64,11 @@ fn present() {
   Window.scroll_into_view("stage")
 }
 
+fn with_drag(take attempt: Attempt) -> Attempt {
+  if @dragged is some(change) { attempt.apply(change) }
+  attempt
+}
+
 pub fn drag(change: Change) { @dragged = change }
 
 pub fn cancel_drag() { @dragged = none }
@@ -77,9 +77,9 @@ pub fn finish_drag() {
   if @dragged is some(change) { make(change) }
 }
 
-pub fn make(take change: Change) {
+pub fn make(change: Change) {
   cancel_drag()
-  @history.change(edit @attempts[@shot_index], it => it = it.after(change))
+  @history.change(edit @attempts[@shot_index], it => it.apply(change))
 }
 
 pub fn undo_change() {
