@@ -36,7 +36,12 @@ pub fn Attempt.apply(edit self, change: Change) {
   }
 }
 
-pub fn Attempt.hand_in(edit self) { @is_handed_in = true }
+// Returns none if it had been handed in already.
+pub fn Attempt.hand_in(edit self) -> Verdict? {
+  if @is_handed_in { return none }
+  @is_handed_in = true
+  @verdict()
+}
 
 pub fn Attempt.take_back(edit self) { @is_handed_in = false }
 

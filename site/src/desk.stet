@@ -2,7 +2,9 @@
 import extra/undo { History }
 import ./attempt { Attempt, Change }
 import ./navigation
+import ./progress { Take }
 import ./projector { Speed }
+import ./saved
 import ./shots { reel }
 
 pub table Showing | label: Str {
@@ -48,7 +50,8 @@ pub fn open_next_shot() { open_shot((@shot_index + 1) % @attempts.size) }
 
 pub fn hand_in() {
   finish_drag()
-  @attempts[@shot_index].hand_in()
+  checked = @attempts[@shot_index].hand_in() else return
+  saved.add_take(Take { shot: @shot.title, score: checked.score(), faults: checked.faults() })
   @history.clear()
   present()
 }

@@ -3,11 +3,10 @@ import ./navigation
 import ./projector { leader }
 import ./quality { Quality }
 import ./round { Clip, Deal, Round }
+import ./saved
 import ./shots { Scene }
-import ./staircase { Staircase }
 
-pub var staircases = Quality.all.map(_ => Staircase {})
-pub var current = Round(:easing, Staircase {}, random_deal())
+pub var current = new_round(:easing)
 pub var is_playing = true
 
 pub live is_answered = @current.picked is not none
@@ -35,8 +34,22 @@ fn random_deal() -> Deal {
   }
 }
 
+fn new_round(quality: Quality) -> Round {
+  Round(quality, saved.so_far.staircase(quality), random_deal())
+}
+
+live saved_staircase = saved.so_far.staircase(@current.quality)
+
+// If the level is changed from outside the round, as by another tab, the next answer mustn't undo
+// that.
+task follow_saved_level {
+  restart on @saved_staircase
+
+  if @saved_staircase != @current.staircase { @current = new_round(@current.quality) }
+}
+
 pub fn start_round(quality: Quality) {
-  @current = Round(quality, @staircases[Int(quality)], random_deal())
+  @current = new_round(quality)
   present()
 }
 
@@ -48,7 +61,7 @@ pub fn train(quality: Quality) {
 
 pub fn pick(clip: Clip) {
   if not @current.pick(clip) { return }
-  @staircases[Int(@current.quality)] = @current.staircase
+  saved.set_staircase(@current.quality, @current.staircase)
   play_from_start()
 }
 

@@ -6,6 +6,7 @@ import ./navigation
 import ./quality { Quality }
 import ./round { Clip, round_length }
 import ./round_trace { RoundTrace }
+import ./saved
 import ./staircase { top_level }
 
 table question(quality: Quality) -> Str {
@@ -52,7 +53,7 @@ view Qualities() {
         on.click={eye.train(quality)}
       >
         <b>{quality.title}</b>" "
-        <small>"Level {eye.staircases[Int(quality)].level} of {top_level}"</small>
+        <small>"Level {saved.so_far.staircase(quality).level} of {top_level}"</small>
       </button>
     }
   </div>

@@ -6,6 +6,20 @@ button:hover .picture, [aria-pressed="true"] .picture { opacity: 1 }
 [aria-pressed="true"] .picture { box-shadow: 0 0 0 2px var(--primary) }
 [aria-pressed="true"] .name { color: var(--foreground) }
 
+.best {
+  position: absolute;
+  top: 4px;
+  right: 4px;
+  padding: 0 6px;
+  font-size: 0.72rem;
+  font-weight: 700;
+  color: #fff;
+  background: var(--graphite);
+  border-radius: 3px;
+}
+
+.passed { background: var(--green) }
+
 @media (max-width: 1180px) {
   nav { grid-auto-flow: column; grid-auto-columns: 124px; overflow-x: auto; padding: 4px }
 }

@@ -1,6 +1,7 @@
 // The shots to choose from, each with a small picture.
 import ./cels { Cel }
 import ./desk
+import ./saved
 import ./shots { reel }
 import ./stage { Stage }
 
@@ -19,6 +20,11 @@ pub view ShotList() {
           </Stage>
         </span>
         <span class="name"><b>"{index + 1}"</b>" {shot.title}"</span>
+        if saved.so_far.best_score(shot.title) is some(best) {
+          <span class="best" class.passed={best == 100}>
+            if best == 100 { "OK" } else { "{best}%" }
+          </span>
+        }
       </button>
     }
   </nav>
