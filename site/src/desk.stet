@@ -6,6 +6,7 @@ import ./progress { Take }
 import ./projector { Speed }
 import ./saved
 import ./shots { reel }
+import ./surprise { surprise_shot }
 
 pub table Showing | label: Str {
   original        | "Original"
@@ -13,7 +14,7 @@ pub table Showing | label: Str {
   both            | "Both"
 }
 
-var attempts = reel.map(shot => Attempt(shot))
+var attempts = reel.map(shot => Attempt(shot)) + [new_surprise()]
 var history = History<Attempt>.new()
 pub var shot_index = 0
 
@@ -27,6 +28,7 @@ pub var showing = Showing.original
 pub var has_onion_skin = true
 
 live current = with_drag(@attempts[@shot_index])
+pub live all_shots = @attempts.map(it => it.shot)
 pub live shot = @current.shot
 pub live chart = @current.chart
 pub live verdict = @current.verdict()
@@ -46,7 +48,14 @@ pub fn open_shot(index: Int) {
   present()
 }
 
-pub fn open_next_shot() { open_shot((@shot_index + 1) % @attempts.size) }
+// After the set shots comes one surprise after another.
+pub fn open_next_shot() {
+  next = min(@shot_index + 1, reel.size)
+  if next == reel.size and @attempts[next].is_handed_in { @attempts[next] = new_surprise() }
+  open_shot(next)
+}
+
+fn new_surprise() -> Attempt { Attempt(surprise_shot(Random.below(1_000_000_000))) }
 
 pub fn hand_in() {
   finish_drag()

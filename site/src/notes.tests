@@ -90,3 +90,17 @@ test "on a phone, handing in brings the replay into view" {
   expect -1.0 <= tab.bounding_box(css("#stage")).y < 450.0
   expect not tab.overflows_horizontally(css("html"))
 }
+
+test "after the last set shot, there's a fresh surprise each time" {
+  tab = open_tab("/")
+  tab.click("Shot 8: Over the rooftops")
+  var originals = Set<List<Text>>()
+  for _ in 0..4 {
+    tab.click("Hand it in")
+    originals.add(tab.texts(css(".answer")))
+    tab.click("Next shot")
+    expect tab.texts(css("h2")) == ["Surprise shot"]
+  }
+
+  expect originals.size == 4
+}

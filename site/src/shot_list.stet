@@ -2,12 +2,11 @@
 import ./cels { Cel }
 import ./desk
 import ./saved
-import ./shots { reel }
 import ./stage { Stage }
 
 pub view ShotList() {
   <nav aria-label="Shots">
-    for index, shot in reel key index {
+    for index, shot in desk.all_shots key index {
       <button
         class="plain"
         aria-label="Shot {index + 1}: {shot.title}"

@@ -1,4 +1,5 @@
 import ./marks
+import ./surprise { surprise_shot }
 
 // The checker's notes describe a shot by its ease, so that has to be true of its ticks.
 fn has_its_ease(shot: Shot) -> Bool {
@@ -14,3 +15,7 @@ fn has_its_ease(shot: Shot) -> Bool {
 
 expect reel.all(has_its_ease)
 expect reel.map(shot => shot.original.frames()) == [24, 24, 24, 24, 24, 30, 30, 36]
+
+test "a surprise shot has the ease that it says" (seed: Int) {
+  expect has_its_ease(surprise_shot(seed))
+}

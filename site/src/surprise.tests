@@ -1,0 +1,9 @@
+import ./checker { check_chart }
+import ./marks
+
+test "a surprise shot has steps that can be seen, and even spacing never passes it" (seed: Int) {
+  original = surprise_shot(seed).original
+  expect marks.gaps(original.ticks).all(gap => gap >= 40)
+  expect original.frames() % 6 == 0
+  expect check_chart(original.evened(), original).finds(:spacing)
+}
