@@ -2,6 +2,7 @@ import widgets/tabs
 import widgets/tooltips { Tooltips }
 import ./desk_screen { DeskScreen }
 import ./eye_screen { EyeScreen }
+import ./logbook { Logbook }
 import ./navigation { Screen }
 
 view Page() {
@@ -12,6 +13,7 @@ view Page() {
         match navigation.screen {
           :desk => <DeskScreen/>
           :eye => <EyeScreen/>
+          :logbook => <Logbook/>
         }
       </tabs.Panel>
     </main>

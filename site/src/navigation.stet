@@ -2,6 +2,7 @@
 pub table Screen | label: Str {
   desk           | "Rebuild a shot"
   eye            | "Train your eye"
+  logbook        | "Logbook"
 }
 
 pub var screen = Screen.desk

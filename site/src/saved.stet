@@ -13,3 +13,5 @@ pub fn add_take(handed_in: Take) { @slot.change(it => it.takes.push(handed_in)) 
 pub fn set_staircase(quality: Quality, staircase: Staircase) {
   @slot.change(it => it.staircase(quality) = staircase)
 }
+
+pub fn erase() { @slot.set(Progress {}) }

@@ -1,0 +1,51 @@
+import test_tabs { css, open_tab }
+import ./helpers { answer, hand_in }
+
+with test_tabs
+
+test "the logbook lists each take, newest first, and counts the faults" {
+  tab = open_tab("/")
+  tab.click("Hand it in")
+  tab.click("Revise it")
+  hand_in(tab, [55, 75, 90], [6])
+  tab.click("Revise it")
+  hand_in(tab, [], [6, 3, 3, 3])
+  for _ in 0..2 {
+    tab.click("Revise it")
+    hand_in(tab, [45], [])
+  }
+
+  tab.click("Next shot")
+  tab.click("Hand it in")
+  tab.click("Logbook")
+  expect tab.texts(css("h2")) == ["1 of 8 set shots passed"]
+  expect tab.texts(css("tbody tr")) == [
+    "6 The big drum Spacing too even · Wrong holds 0%",
+    "5 Rolling to rest Passed 100%",
+    "4 Rolling to rest Passed 100%",
+    "3 Rolling to rest Ticks out of place 87%",
+    "2 Rolling to rest Wrong holds 50%",
+    "1 Rolling to rest Spacing too even · Wrong holds 0%",
+  ]
+  expect tab.texts(css(".found")) == [
+    "Reversed easing in 0 of 6 charts.",
+    "Spacing too even in 2 of 6 charts.",
+    "Wrong holds in 3 of 6 charts.",
+  ]
+}
+
+test "erasing asks first, and then takes the scores, the levels and the round" {
+  tab = open_tab("/")
+  tab.click("Hand it in")
+  tab.click("Train your eye")
+  answer(tab, is_right: false)
+  tab.click("Logbook")
+  tab.click("Erase the logbook")
+  tab.press("escape")
+  expect tab.texts(css(".level"))[0] == "Your eye is at level 1 of 8."
+  tab.click("Erase the logbook")
+  tab.click("Erase")
+  expect tab.is_visible("Hand in a chart, and it will be listed here.")
+  tab.click("Train for easing")
+  expect tab.texts(css(".eyebrow")) == ["Pair 1 of 10 · Level 2"]
+}
