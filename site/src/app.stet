@@ -1,12 +1,16 @@
+import icons
 import widgets/tabs
 import widgets/tooltips { Tooltips }
 import ./desk_screen { DeskScreen }
 import ./eye_screen { EyeScreen }
+import ./help { Help }
+import ./keys
 import ./logbook { Logbook }
 import ./navigation { Screen }
+import ./tool_button { ToolButton }
 
 view Page() {
-  <div class="app dark">
+  <div class="app dark" on.keydown={keys.press(event)}>
     <Masthead/>
     <main>
       <tabs.Panel id="screens">
@@ -22,6 +26,8 @@ view Page() {
 }
 
 view Masthead() {
+  var shows_help = false
+
   <header class="masthead" id="masthead">
     <hgroup><h1>"Nakawari"</h1><p>"Spacing the in-between drawings"</p></hgroup>
     <tabs.Tabs
@@ -33,5 +39,7 @@ view Masthead() {
     >
       view label(screen) { {screen.label} }
     </tabs.Tabs>
+    <ToolButton label="Help" icon={icons.circle_question_mark} on.click={@shows_help = true}/>
   </header>
+  if @shows_help { <Help on.close={@shows_help = false}/> }
 }

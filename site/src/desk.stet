@@ -22,7 +22,7 @@ pub var shot_index = 0
 // spring back, and it's a single step to undo.
 var dragged: Change? = none
 
-pub var is_playing = true
+pub var is_playing = not Window.matches_media("(prefers-reduced-motion: reduce)")
 pub var speed = Speed.full
 pub var showing = Showing.original
 pub var has_onion_skin = true

@@ -1,0 +1,72 @@
+import test_tabs { css, open_blank_tab, open_tab, wait }
+import ./helpers { counter, ticks }
+
+with test_tabs
+
+test "the shortcuts follow the screen, and the overlay's waits for a hand-in" {
+  tab = open_tab("/")
+  tab.press_in("Tick 1", "right")
+  tab.press("ctrl+z")
+  expect ticks(tab) == [25, 50, 75]
+  tab.press("m")
+  tab.press("b")
+  tab.press("1")
+  expect tab.count(css("#stage .cel-painted")) == 0
+  tab.click("Hand it in")
+  tab.press("o")
+  tab.press("b")
+  tab.press(".")
+  expect tab.count(css("#stage .cel")) == 2 and counter(tab) == "Frame 1 / 24"
+  tab.click("Train your eye")
+  expect tab.name_of(css(".trace")) == "Levels this round: 2"
+}
+
+test "a key that's pressed again doesn't answer a pair again" {
+  tab = open_tab("/")
+  tab.click("Train your eye")
+  for key in ["1", "1", "2", "2"] { tab.press(key) }
+  tab.press("enter")
+  expect tab.texts(css(".eyebrow"))[0].starts_with("Pair 2 of 10")
+}
+
+test "help lists the shortcuts that work now" {
+  tab = open_tab("/")
+  tab.click("Help")
+  expect tab.texts(css("dialog dt"))
+    == ["Play or pause", "Play the original", "Play mine", "Undo", "Redo"]
+  tab.click("Close")
+  expect tab.count(css("dialog")) == 0
+}
+
+test "for someone who prefers less motion, nothing plays until they ask" {
+  tab = open_blank_tab()
+  tab.set_reduced_motion(true)
+  tab.visit("/")
+  wait(1s)
+  expect counter(tab) == "Ready"
+  tab.click("Play")
+  wait(1s)
+  expect counter(tab) != "Ready"
+}
+
+test "every screen fits a phone" {
+  tab = open_tab("/")
+  tab.resize(360, 740)
+  for target in [
+    "Shot 8: Over the rooftops",
+    "Hand it in",
+    "Train your eye",
+    "It's clip 1",
+    "Logbook",
+  ] {
+    tab.click(target)
+    expect not tab.overflows_horizontally(css("html"))
+  }
+}
+
+test "the page survives random use" {
+  set_time_limit(180s)
+  tab = open_tab("/")
+  tab.click(each("Rebuild a shot", "Train your eye"))
+  tab.run_random_steps(60)
+}
