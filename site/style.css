@@ -21,8 +21,8 @@ h2, h3 { font-family: var(--font-heading) }
 
 .app { max-width: 1380px; margin: 0 auto; padding: 0 20px 24px }
 
-.masthead { display: flex; flex-wrap: wrap; align-items: center; gap: 4px 24px; padding: 10px 0 }
-.masthead hgroup { display: flex; flex: 1; align-items: baseline; gap: 12px }
+.masthead { display: flex; flex-wrap: wrap; align-items: center; gap: 0 20px; padding: 8px 0 14px }
+.masthead hgroup { display: flex; flex: 1 0 auto; align-items: baseline; gap: 12px }
 .masthead h1 { font-size: 1.7rem; color: var(--paper) }
 .masthead p { margin: 0; white-space: nowrap }
 
@@ -49,5 +49,7 @@ h2, h3 { font-family: var(--font-heading) }
 
 @media (max-width: 640px) {
   .app { padding-inline: 10px }
+  .masthead { justify-content: space-between }
+  .masthead hgroup { width: 100% }
   .masthead p { font-size: 0.8rem; white-space: normal }
 }

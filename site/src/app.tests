@@ -52,6 +52,7 @@ test "for someone who prefers less motion, nothing plays until they ask" {
 test "every screen fits a phone" {
   tab = open_tab("/")
   tab.resize(360, 740)
+  expect not tab.bounding_box(css("hgroup p")).overlaps(tab.bounding_box(css("[role=tablist]")))
   for target in [
     "Shot 8: Over the rooftops",
     "Hand it in",

@@ -1,6 +1,9 @@
+/* In a short window the sheet narrows, so that the stage and the holds can be seen together. */
 .desk {
+  --sheet-width: max(660px, (100vh - 400px) * 2.4);
   display: grid;
-  grid-template: "shots sheet brief" auto "shots sheet notes" 1fr / 132px minmax(0, 1fr) 310px;
+  justify-content: center;
+  grid-template: "shots sheet brief" auto "shots sheet notes" 1fr / 132px minmax(0, var(--sheet-width)) 310px;
   gap: 14px 20px;
   align-items: start;
 }

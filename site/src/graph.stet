@@ -20,7 +20,7 @@ pub view Graph() {
       }
       <path class="mine steps" d={steps(desk.chart)}/>
     </svg>
-    <figcaption>"Distance against time. Steeper is faster."</figcaption>
+    <figcaption>"Your distance over time. Steeper is faster."</figcaption>
   </figure>
 }
 

@@ -6,3 +6,7 @@ g path { fill: none; stroke: var(--background); stroke-width: 2; stroke-linecap:
 .hit { fill: #6fcf97 }
 .miss { fill: #f0836f }
 .next { fill: var(--background); stroke: var(--primary); stroke-width: 2 }
+
+@media (max-width: 640px) {
+  text { font-size: 13px }
+}
