@@ -12,8 +12,9 @@ pub view DeskScreen() {
     <ShotList/>
     <div class="paper light sheet">
       <Viewer/>
-      <TickEditor/>
-      <HoldEditor/>
+      // The editors start over for each shot, so that a drag can't carry over to another.
+      <TickEditor key={desk.shot_index}/>
+      <HoldEditor key={desk.shot_index}/>
     </div>
     <Brief/>
     <div class="notes"><Notes/><Graph/></div>

@@ -46,3 +46,14 @@ test "an arrow key moves an edge by one frame, on a screen of any width" {
   tab.press("left")
   expect holds(tab) == [4, 5, 5, 3, 7]
 }
+
+test "an edge's drag doesn't carry over to another shot" {
+  tab = open_tab("/")
+  frame = tab.bounding_box(css("#strip")).width / 24.0
+  tab.point_at(css("#strip"), 4.0 * frame, 14.0)
+  tab.pointer_down()
+  tab.press_in("Shot 2: The big drum", "enter")
+  tab.point_at(css("#strip"), 7.0 * frame, 14.0)
+  tab.pointer_up()
+  expect holds(tab) == [4, 5, 5, 5, 5]
+}

@@ -1,6 +1,6 @@
 // The first shot's original has ticks at 45, 75 and 92, and holds of 6, 3, 3, 3 and 9.
 import test_tabs { css, open_tab, wait }
-import ./helpers { ball_percent, counter, hand_in, held, ticks, watch_ball }
+import ./helpers { ball_percent, counter, hand_in, held, set_holds, set_ticks, ticks, watch_ball }
 
 with test_tabs
 
@@ -103,4 +103,16 @@ test "after the last set shot, there's a fresh surprise each time" {
   }
 
   expect originals.size == 4
+}
+
+test "the second half of a double click doesn't press the button that has just appeared" {
+  set_time_limit(120s)
+  tab = open_tab("/")
+  set_ticks(tab, [45, 75, 90])
+  set_holds(tab, [6, 3, 3, 3])
+  tab.point_at("Hand it in", 250.0, 16.0)
+  tab.double_click("Hand it in")
+  expect tab.texts(css(".stamp, h2")) == ["OK", "Rolling to rest"]
+  tab.double_click("Next shot")
+  expect tab.texts(css(".stamp, h2")) == ["The big drum"]
 }

@@ -6,6 +6,9 @@ import ./desk
 import ./figures { TickLine }
 
 pub view TickEditor() {
+  // A handle that was removed in the middle of a drag never heard the drag end.
+  task forget_old_drag { let_go(is_kept: false) }
+
   <section class="editor" aria-label="Spacing">
     <header>
       <h3>"Spacing"</h3>

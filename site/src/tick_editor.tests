@@ -92,3 +92,19 @@ test "the onion skin shows every drawing, and can be put away" {
   tab.click("Onion skin")
   expect tab.count(css(".cel-onion")) == 0
 }
+
+test "a drag ends when its shot or its screen is left" {
+  tab = open_tab("/")
+  start_drag(tab, 25, 40)
+  tab.press_in("Shot 2: The big drum", "enter")
+  point_at(tab, 10)
+  tab.pointer_up()
+  expect ticks(tab) == [25, 50, 75]
+
+  start_drag(tab, 25, 40)
+  tab.press_in("Rebuild a shot", "right")
+  tab.pointer_up()
+  tab.click("Rebuild a shot")
+  point_at(tab, 27)
+  expect ticks(tab) == [25, 50, 75]
+}
