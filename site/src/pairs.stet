@@ -48,6 +48,8 @@ spec fn unevenness(chart: Chart) -> Int {
 
 pub fn Pair.new(quality: Quality, level: Level, late: MiddleDrawing) -> Pair {
   claim result.quality == quality
+
+  // Each difference is in proportion to its strength. The factors come from the bends below.
   claim if quality == :easing { lean_gap(result) == 660 * leans[level - 1] }
   claim if quality == :spacing { unevenness_gap(result) == 120 * swells[level - 1] }
   claim if quality == :holds { hold(result.other, late) == usual_holds[level - 1] }

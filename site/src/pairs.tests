@@ -19,3 +19,9 @@ test "a holds pair has one drawing that's held too long, at key pose B's expense
   expect pair.other.holds() == [6, 2, 2, 2, 2, 2, 2, 2, 2, 2, 10]
   expect Pair(:holds, 8, 7).wanted.holds() == [6, 4, 4, 4, 4, 4, 4, 5, 4, 4, 9]
 }
+
+// The claims cover only calls that return, and there are few enough pairs to try them all.
+test "every pair can be made" {
+  pair = Pair(Quality.all[each(0..3)], each(1..=8), each(3..=7))
+  expect pair.wanted != pair.other
+}

@@ -36,6 +36,7 @@ pub fn Round.new(quality: Quality, staircase: Staircase, deal: Deal) -> Round {
 
 pub fn Round.pair(self) -> Pair {
   claim result.quality == @quality
+  claim if @picked is none { result == Pair(@quality, @staircase.level, @deal.late) }
 
   Pair(@quality, @level, @deal.late)
 }

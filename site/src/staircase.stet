@@ -14,6 +14,7 @@ pub fn Staircase.after(self, is_right: Bool) -> Staircase {
   claim (result.level > @level) == (is_right and @has_one_right and @level < top_level)
   claim (result.level < @level) == (not is_right and @level > 1)
   claim (result.level - @level).abs() <= 1
+  claim result.has_one_right == (is_right and not @has_one_right)
 
   if not is_right { return Staircase { level: max(@level - 1, 1) } }
   if @has_one_right { return Staircase { level: min(@level + 1, top_level) } }
