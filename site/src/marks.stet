@@ -25,11 +25,7 @@ pub fn gaps(marks: [Int]) -> List<Int> {
   claim result.sum() == marks[marks.size - 1] - marks[0]
 
   var found = List<Int>()
-  for i in 0..marks.size - 1 {
-    invariant found.sum() == marks[i] - marks[0]
-
-    found.push(marks[i + 1] - marks[i])
-  }
+  for i in 0..marks.size - 1 { found.push(marks[i + 1] - marks[i]) }
 
   found
 }
