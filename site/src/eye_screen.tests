@@ -86,3 +86,19 @@ test "a round outlasts a visit to the desk, and a press on its own quality" {
   tab.click("Easing Level 1 of 8")
   expect tab.texts(css(".eyebrow")) == ["Pair 2 of 10 · Level 1"]
 }
+
+test "either clip may be the wanted one, and the page says whether the answer was right" {
+  set_time_limit(120s)
+  tab = open_training()
+  var wanted = Set<Int>()
+  for _ in 0..8 {
+    slowing = clip_that_slows(tab)
+    wanted.add(slowing)
+    tab.click("It's clip 1")
+    said = if slowing == 1 { "Right, it's clip 1." } else { "No, it was clip 2." }
+    expect tab.texts(css(".outcome h3")) == [said]
+    tab.click("Next pair")
+  }
+
+  expect wanted.size == 2
+}

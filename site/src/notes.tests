@@ -38,6 +38,7 @@ test "a close chart passes, and leads on to a clean sheet" {
 }
 
 test "the apprentice's version is replayed over the original, and can be stepped through" {
+  set_time_limit(120s)
   tab = open_tab("/")
   tab.click("Hand it in")
   expect watch_ball(tab, "#stage .cel-painted") == held([0, 45, 75, 92, 100], [6, 3, 3, 3, 9])
@@ -46,6 +47,8 @@ test "the apprentice's version is replayed over the original, and can be stepped
   for _ in 0..7 { tab.click("Next frame") }
   wait(1s)
   expect counter(tab) == "Frame 7 / 24"
+  expect (tab.attribute(css(".playhead"), "style") else "").replace(" ", "").contains("left:25%")
+  expect tab.attribute(css("figure rect"), "x") == "6"
   expect (ball_percent(tab, "#stage .cel-painted"), ball_percent(tab, ".cel-pencil"))
     == (45.0, 25.0)
   for _ in 0..7 { tab.click("Previous frame") }
@@ -59,6 +62,8 @@ test "the original's chart shows only while the apprentice's is locked" {
   expect tab.is_visible("Both")
   expect tab.attribute(css(".original .ticks"), "d")
     == "M0 22v16M450 22v16M750 22v16M920 22v16M1000 22v16"
+  thread = css(".threads line:first-child")
+  expect tab.attribute(thread, "x1") == "450" and tab.attribute(thread, "x2") == "300"
   expect tab.count(css(".original .block:last-child i")) == 9
   expect tab.texts(css(".answer"))[..2] == ["Original: 0% for 6", "Original: 45% for 3"]
   tab.focus("Tick 1")
