@@ -47,7 +47,6 @@ test "the apprentice's version is replayed over the original, and can be stepped
   for _ in 0..7 { tab.click("Next frame") }
   wait(1s)
   expect counter(tab) == "Frame 7 / 24"
-  expect (tab.attribute(css(".playhead"), "style") else "").replace(" ", "").contains("left:25%")
   expect tab.attribute(css("figure rect"), "x") == "6"
   expect (ball_percent(tab, "#stage .cel-painted"), ball_percent(tab, ".cel-pencil"))
     == (45.0, 25.0)
@@ -120,4 +119,13 @@ test "the second half of a double click doesn't press the button that has just a
   expect tab.texts(css(".stamp, h2")) == ["OK", "Rolling to rest"]
   tab.double_click("Next shot")
   expect tab.texts(css(".stamp, h2")) == ["The big drum"]
+}
+
+test "the strip's playhead is on the frame that's showing" {
+  tab = open_tab("/")
+  tab.click("Hand it in")
+  for _ in 0..7 { tab.click("Next frame") }
+  expect counter(tab) == "Frame 7 / 24"
+  (strip, playhead) = (tab.bounding_box(css("#strip")), tab.bounding_box(css(".playhead")))
+  expect (playhead.x - strip.x - strip.width / 4.0).abs() < 1.0
 }
