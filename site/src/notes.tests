@@ -1,8 +1,14 @@
 // The first shot's original has ticks at 45, 75 and 92, and holds of 6, 3, 3, 3 and 9.
-import test_tabs { css, open_tab, wait }
+import test_tabs { BrowserTab, css, open_tab, wait }
 import ./helpers { ball_percent, counter, hand_in, held, set_holds, set_ticks, ticks, watch_ball }
 
 with test_tabs
+
+// The qualities that the notes offer pairs for.
+fn offers(tab: BrowserTab) -> List<Text> {
+  labels = tab.texts(css("aside > button"))
+  labels.map(label => label.replace("Train your eye for ", ""))
+}
 
 test "an untouched chart is too even, and has the wrong holds" {
   tab = open_tab("/")
@@ -13,6 +19,7 @@ test "an untouched chart is too even, and has the wrong holds" {
     "Spacing too even. The original starts fast and slows down, so its ticks crowd toward B. Yours are too alike, which looks mechanical.",
     "Wrong holds. Held too long: 1, 2, 3. Gone too soon: A, B.",
   ]
+  expect offers(tab) == ["spacing", "holds"]
 }
 
 test "a chart that's back to front has reversed easing" {
@@ -27,6 +34,67 @@ test "ticks that have the right shape but stray are named" {
   hand_in(tab, [55, 75, 85], [6, 3, 3, 3])
   expect tab.texts(css(".remark"))
     == ["Ticks out of place. Tick 1 is 10% too near B. Tick 3 is 7% too near A."]
+}
+
+test "easing at both ends isn't too even, in the notes or in the logbook" {
+  tab = open_tab("/")
+  tab.click("Shot 5: A sudden draft")
+  hand_in(tab, [5, 25, 75, 95], [6, 4, 3, 2, 2])
+  expect tab.texts(css(".score, .remark")) == [
+    "70%",
+    "Ticks out of place. Tick 2 is 11% too near B. Tick 3 is 43% too near B. Tick 4 is 35% too near B.",
+  ]
+  expect offers(tab) == []
+  tab.click("Logbook")
+  expect tab.texts(css("tbody tr")) == ["1 A sudden draft Ticks out of place 70%"]
+  expect tab.is_visible("Spacing too even in 0 of 1 chart.")
+}
+
+test "uneven stray ticks with wrong holds lead only to pairs for holds" {
+  tab = open_tab("/")
+  hand_in(tab, [6, 50, 94], [6, 2, 2, 2])
+  expect tab.texts(css(".score, .remark b")) == ["25%", "Ticks out of place.", "Wrong holds."]
+  expect offers(tab) == ["holds"]
+}
+
+test "jerky steps aren't too even, though their ticks are near the even places" {
+  tab = open_tab("/")
+  tab.click("Shot 6: The softest beat")
+  hand_in(tab, [1, 9, 74, 75, 76], [7, 1, 2, 2, 3, 4])
+  expect tab.texts(css(".score, .remark b")) == ["58%", "Ticks out of place."]
+}
+
+// The unevenness of "Come on in" is 48. These charts have 36 and 34.
+test "exactly three quarters of the original's unevenness isn't too even, but less is" {
+  tab = open_tab("/")
+  tab.click("Shot 3: Come on in")
+  hand_in(tab, [14, 31, 69, 89], [6, 3, 3, 3, 3])
+  expect tab.texts(css(".score, .remark"))
+    == ["90%", "Ticks out of place. Tick 1 is 6% too near B."]
+  tab.click("Revise it")
+  hand_in(tab, [14, 31, 68, 88], [])
+  expect tab.texts(css(".score, .remark b")) == ["90%", "Spacing too even."]
+}
+
+test "steps that are alike are too even, though their ticks drift far from the even places" {
+  tab = open_tab("/")
+  tab.click("Shot 3: Come on in")
+  hand_in(tab, [28, 52, 72, 88], [6, 3, 3, 3, 3])
+  expect tab.texts(css(".score, .remark b")) == ["80%", "Spacing too even."]
+  expect offers(tab) == ["spacing"]
+}
+
+test "steps that are alike still pass if every tick is in place" {
+  tab = open_tab("/")
+  tab.click("Shot 3: Come on in")
+  hand_in(tab, [13, 33, 67, 87], [6, 3, 3, 3, 3])
+  expect tab.texts(css(".score, .remark b")) == ["100%", "Passed."]
+}
+
+test "steps that are alike but ease the wrong way are only called reversed" {
+  tab = open_tab("/")
+  hand_in(tab, [18, 42, 69], [6, 3, 3, 3])
+  expect tab.texts(css(".score, .remark b")) == ["62%", "Reversed easing."]
 }
 
 test "a close chart passes, and leads on to a clean sheet" {
