@@ -40,6 +40,13 @@ pub fn Chart.holds(self) -> List<Int> {
   marks.gaps(@edges)
 }
 
+// How far a chart's steps are from being equal, whatever order they come in. It's multiplied by the
+// number of steps, so that an even step needs no rounding.
+pub spec fn unevenness(chart: Chart) -> Int {
+  steps = chart.ticks.size - 1
+  range_list(0, steps).sum(i => ((chart.ticks[i + 1] - chart.ticks[i]) * steps - travel).abs())
+}
+
 // Whether two charts could be for the same shot.
 pub fn Chart.fits(self, other: Chart) -> Bool {
   @drawings() == other.drawings() and @frames() == other.frames()

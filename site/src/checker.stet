@@ -1,5 +1,5 @@
 // Compares an apprentice's chart with the original, as the studio's checker would.
-import ./chart { Chart, percent, travel }
+import ./chart { Chart, percent, travel, unevenness }
 import ./quality { Quality }
 
 // A tick is in place if it's no further than this from the original's.
@@ -27,6 +27,14 @@ pub fn check_chart(mine: Chart, original: Chart) -> Verdict {
 
   // Nobody whose ticks are all in place is told that they're reversed or too even.
   claim if is_spaced_right { not result.finds(:easing) and not result.finds(:spacing) }
+
+  claim result.finds(:spacing)
+    == (not is_spaced_right
+      and not result.finds(:easing)
+      and 4 * unevenness(mine) < 3 * unevenness(original))
+
+  // Nobody whose steps are as uneven as the original's is told that they're too alike.
+  claim if unevenness(mine) >= unevenness(original) { not result.finds(:spacing) }
 
   stray_ticks = slips(mine.ticks, original.ticks, tolerance)
   is_off = not stray_ticks.is_empty()

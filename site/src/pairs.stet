@@ -1,5 +1,5 @@
 // Pairs of motions that differ in just one quality.
-import ./chart { Chart, travel }
+import ./chart { Chart, travel, unevenness }
 import ./quality { Quality }
 import ./staircase { Level }
 
@@ -39,12 +39,6 @@ pub type Pair {
 
 // Which way a chart eases. It's positive if the ticks crowd toward B, and negative if toward A.
 spec fn lean(chart: Chart) -> Int { chart.ticks.sum(tick => 2 * tick - travel) }
-
-// How far a chart's steps are from being equal, whatever order they come in.
-spec fn unevenness(chart: Chart) -> Int {
-  steps = chart.ticks.size - 1
-  range_list(0, steps).sum(i => ((chart.ticks[i + 1] - chart.ticks[i]) * steps - travel).abs())
-}
 
 pub fn Pair.new(quality: Quality, level: Level, late: MiddleDrawing) -> Pair {
   claim result.quality == quality
