@@ -14,6 +14,16 @@ A drill for apprentice animators, named after the job of drawing the frames betw
 
 The logbook lists your takes. The Help button has a primer on charts, and the keyboard's shortcuts.
 
+## How the checker names stray ticks
+
+A tick is *stray* if it's more than 5% from the original's. A *step* is the distance from one drawing to the next, key poses included. A chart's *unevenness* is the sum of how far each step is from an exactly even step, with no rounding. Steps of 45, 30, 17 and 8 give 20 + 5 + 8 + 17 = 50.
+
+- Easing is **reversed** if some tick is stray, and the ticks are pulled from even spacing the opposite way to the original's, at least a quarter as strongly.
+- Spacing is **too even** just when some tick is stray, the easing isn't reversed, and the chart's unevenness is less than three quarters of the original's. Exactly three quarters isn't too even.
+- Stray ticks that are neither reversed nor too even are listed under **Ticks out of place,** and have no pairs of their own.
+
+The notes, the offer of pairs and new logbook entries all follow this, on set and surprise shots. A take that's already logged keeps the names that it was given.
+
 ## The rules that it keeps
 
 These are proved.
@@ -23,10 +33,11 @@ These are proved.
 - **A pair differs in just one quality:** which way its ticks lean, how uneven its steps are, or its holds. The other two measure exactly the same, as do the numbers of drawings and frames (`pairs.stet`).
 - **The difference shrinks only after two right answers in a row, and grows after a miss.** At the finest level it can't shrink, and at the widest it can't grow (`staircase.stet`). Each level's difference is smaller than the last's (`pairs.stet`), and only a pair's first answer counts (`round.stet`).
 - **A chart passes just when every tick is within 5% and every hold is exact.** "Wrong holds" is found just when a hold differs, and ticks that are all in place are never called reversed or too even (`checker.stet`). A chart that fails gets at least one remark (`remarks.stet`).
+- **Spacing is called too even just when the rule above says so.** A chart whose steps are at least as uneven as the original's is never called too even (`checker.stet`). Whether the easing is reversed, which that rule asks first, is only tested.
 
 These are only tested.
 
-- That stray ticks get the right name: reversed, too even or just out of place.
+- Which charts with stray ticks are called reversed.
 - That a hold's buttons and edges move the frames that you meant, and that drags, keys and Undo work.
 - All that the page shows, including the playback, the charts, the scores, and which clip of a pair is which.
 - The surprise shots, saving, and two tabs sharing one logbook.
@@ -37,7 +48,6 @@ The levels and the checker's thresholds were chosen by judgment, and haven't bee
 
 - A difference can't grow forever, so a miss at level 1 leaves it there, and the page says so. Everyone starts at level 2.
 - A key pose's place is fixed, but its hold can be changed, and counts toward the frames.
-- Easing is *reversed* if the ticks stray from even spacing the opposite way to the original's, at least a quarter as strongly. Otherwise spacing is *too even* if they stray less than three quarters as strongly. Any other stray ticks are listed, and have no pairs of their own.
 - A hold can't differ by less than a frame. So its difference is measured against the usual hold, and goes from 8 frames among twos to 5 frames among fours.
 - The original's chart and the overlay show only while yours is handed in and locked. You can revise it, and each hand-in is logged.
 - Scores and levels are saved in the browser. A right answer counts toward two in a row across rounds and visits. The charts on the desk last until a reload.

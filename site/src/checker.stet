@@ -1,5 +1,6 @@
 // Compares an apprentice's chart with the original, as the studio's checker would.
 import ./chart { Chart, percent, travel, unevenness }
+import ./marks
 import ./quality { Quality }
 
 // A tick is in place if it's no further than this from the original's.
@@ -80,9 +81,16 @@ fn eases_against(mine: Chart, original: Chart) -> Bool {
   -4 * agreement(mine, original) >= agreement(original, original) > 0
 }
 
-// Whether it eases less than three quarters as strongly as the original.
+// Whether its steps are less than three quarters as uneven as the original's.
 fn is_much_evener(mine: Chart, original: Chart) -> Bool {
-  16 * agreement(mine, mine) < 9 * agreement(original, original)
+  4 * measure_unevenness(mine) < 3 * measure_unevenness(original)
+}
+
+fn measure_unevenness(chart: Chart) -> Int {
+  claim result == unevenness(chart)
+
+  steps = marks.gaps(chart.ticks)
+  steps.sum(step => (step * steps.size - travel).abs())
 }
 
 pub fn Verdict.finds(self, quality: Quality) -> Bool {

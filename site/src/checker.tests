@@ -21,8 +21,10 @@ test "easing the other way is reversed from a quarter of the strength, and below
   expect check_ticks([21, 44, 71]).faults() == [:spacing]
 }
 
-test "easing the right way is too even below three quarters of the strength" {
-  expect check_ticks([39, 68, 87]).faults() == [:spacing]
+// The original's unevenness is 48. These charts have 34, 36 and 36.
+test "easing the right way is too even below three quarters of the unevenness" {
+  expect check_ticks([39, 67, 87]).faults() == [:spacing]
+  expect check_ticks([39, 68, 87]).faults() == []
   expect check_ticks([40, 68, 87]).faults() == []
 }
 
