@@ -38,6 +38,7 @@ These are proved.
 These are only tested.
 
 - Which charts with stray ticks are called reversed.
+- That an untouched chart is called too even on every shot. That's tried on all the set shots, and on 5,000 surprise ones.
 - That a hold's buttons and edges move the frames that you meant, and that drags, keys and Undo work.
 - All that the page shows, including the playback, the charts, the scores, and which clip of a pair is which.
 - The surprise shots, saving, and two tabs sharing one logbook.

@@ -22,6 +22,18 @@ test "an untouched chart is too even, and has the wrong holds" {
   expect offers(tab) == ["spacing", "holds"]
 }
 
+test "an untouched chart is too even on each set shot, and on the surprise after them" {
+  tab = open_tab("/")
+  for _ in 0..9 {
+    tab.click("Hand it in")
+    expect tab.texts(css(".remark b"))[0] == "Spacing too even." and offers(tab)[0] == "spacing"
+    tab.click("Next shot")
+  }
+
+  tab.click("Logbook")
+  expect tab.is_visible("Spacing too even in 9 of 9 charts.")
+}
+
 test "a chart that's back to front has reversed easing" {
   tab = open_tab("/")
   hand_in(tab, [10, 25, 55], [6, 3, 3, 3])
