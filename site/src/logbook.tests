@@ -24,7 +24,7 @@ test "the logbook lists each take, newest first, and counts the faults" {
     "5 Rolling to rest Passed 100%",
     "4 Rolling to rest Passed 100%",
     "3 Rolling to rest Ticks out of place 87%",
-    "2 Rolling to rest Wrong holds 50%",
+    "2 Rolling to rest Ticks out of place · Wrong holds 50%",
     "1 Rolling to rest Spacing too even · Wrong holds 0%",
   ]
   expect tab.texts(css(".found")) == [

@@ -67,6 +67,8 @@ test "uneven stray ticks with wrong holds lead only to pairs for holds" {
   hand_in(tab, [6, 50, 94], [6, 2, 2, 2])
   expect tab.texts(css(".score, .remark b")) == ["25%", "Ticks out of place.", "Wrong holds."]
   expect offers(tab) == ["holds"]
+  tab.click("Logbook")
+  expect tab.texts(css("tbody tr")) == ["1 Rolling to rest Ticks out of place · Wrong holds 25%"]
 }
 
 test "jerky steps aren't too even, though their ticks are near the even places" {
