@@ -34,6 +34,21 @@ test "the logbook lists each take, newest first, and counts the faults" {
   ]
 }
 
+// The ticks are right, reversed, too even or out of place, and the holds are right or wrong.
+test "every kind of take is logged under just the names that its notes had" {
+  tab = open_tab("/")
+  hand_in(
+    tab,
+    each([45, 75, 92], [10, 25, 55], [30, 55, 80], [60, 85, 95]),
+    each([6, 3, 3, 3], [6, 2, 2, 2]),
+  )
+  names = tab.texts(css(".remark b")).map(title => title.replace(".", "")).join(" · ")
+  score = tab.texts(css(".score"))[0]
+  tab.reload()
+  tab.click("Logbook")
+  expect tab.texts(css("tbody tr")) == ["1 Rolling to rest {names} {score}"]
+}
+
 test "erasing asks first, and then takes the scores, the levels and the round" {
   tab = open_tab("/")
   tab.click("Hand it in")
