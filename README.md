@@ -41,6 +41,7 @@ These are only tested.
 - That an untouched chart is called too even on every shot. That's tried on all the set shots, and on 5,000 surprise ones.
 - That a hold's buttons and edges move the frames that you meant, and that drags, keys and Undo work.
 - All that the page shows, including the playback, the charts, the scores, and which clip of a pair is which.
+- That the notes, the offer of pairs and the logbook give the names that the checker found.
 - The surprise shots, saving, and two tabs sharing one logbook.
 
 The levels and the checker's thresholds were chosen by judgment, and haven't been tried on animators.

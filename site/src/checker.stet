@@ -104,6 +104,11 @@ pub fn Verdict.finds(self, quality: Quality) -> Bool {
 // The qualities that the apprentice got wrong, with the most serious first.
 pub fn Verdict.faults(self) -> List<Quality> { Quality.all.filter(quality => @finds(quality)) }
 
+// Whether there are stray ticks that are neither reversed nor too even.
+pub fn Verdict.has_ticks_out_of_place(self) -> Bool {
+  not @stray_ticks.is_empty() and not @is_reversed and not @is_too_even
+}
+
 pub fn Verdict.passes(self) -> Bool { @stray_ticks.is_empty() and @wrong_holds.is_empty() }
 
 pub fn Verdict.in_betweens(self) -> Int { @drawings - 2 }

@@ -5,13 +5,22 @@ import ./shots { reel }
 import ./staircase { Staircase }
 
 // One hand-in. `shot` is the shot's title.
-pub data Take { shot: Text, score: Int, faults: List<Quality> }
+pub data Take {
+  shot: Text,
+  score: Int,
+  faults: List<Quality>,
+  has_ticks_out_of_place: Bool = false,
+}
+
 pub Take is Json
 
 pub fn Take.summary(self) -> Text {
   if @score == 100 { return "Passed" }
-  if @faults.is_empty() { return "Ticks out of place" }
-  @faults.map(quality => "{quality.mistake}").join(" · ")
+  var names = @faults.map(quality => "{quality.mistake}")
+
+  // A saved take may lack the field. If it failed with no faults, that was for its ticks.
+  if @has_ticks_out_of_place or @faults.is_empty() { names.insert(0, "Ticks out of place") }
+  names.join(" · ")
 }
 
 pub data Progress {

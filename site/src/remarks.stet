@@ -22,7 +22,7 @@ pub fn remarks_on(verdict: Verdict, shot: Shot) -> List<Remark> {
       title: Quality.spacing.mistake,
       detail: "{eased} Yours are too alike, which looks mechanical.",
     })
-  } else if not verdict.stray_ticks.is_empty() {
+  } else if verdict.has_ticks_out_of_place() {
     sentences = verdict.stray_ticks.map(describe_tick)
     remarks.push(Remark { title: "Ticks out of place", detail: sentences.join(" ") })
   }

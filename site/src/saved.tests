@@ -45,3 +45,26 @@ test "a saved level that's out of range is ignored" {
   tab.click("Train your eye")
   expect tab.texts(css(".eyebrow")) == ["Pair 1 of 10 · Level 2"]
 }
+
+test "takes that were saved with only a score and faults keep their names beside a new one" {
+  tab = open_blank_tab()
+  takes = [
+    `{"shot":"A sudden draft","score":70,"faults":["spacing"]}`,
+    `{"shot":"Come on in","score":80,"faults":[]}`,
+    `{"shot":"Rolling to rest","score":50,"faults":["holds"]}`,
+    `{"shot":"The big drum","score":100,"faults":[]}`,
+  ]
+  tab.store(:local, "progress", `{"takes":[` + takes.join(",") + "]}")
+  tab.visit("/")
+  hand_in(tab, [6, 50, 94], [6, 2, 2, 2])
+  tab.reload()
+  tab.click("Logbook")
+  expect tab.texts(css("tbody tr")) == [
+    "5 Rolling to rest Ticks out of place · Wrong holds 25%",
+    "4 The big drum Passed 100%",
+    "3 Rolling to rest Wrong holds 50%",
+    "2 Come on in Ticks out of place 80%",
+    "1 A sudden draft Spacing too even 70%",
+  ]
+  expect tab.is_visible("Spacing too even in 1 of 5 charts.")
+}
