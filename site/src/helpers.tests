@@ -82,6 +82,32 @@ pub fn clip_that_slows(tab: BrowserTab) -> Int {
   if first > angle(tab, ".clip-second .cel") { 1 } else { 2 }
 }
 
+// Watches a pair that has just been dealt, and gives each clip's percentage at each of its frames.
+pub fn watch_clips(tab: BrowserTab) -> List<List<Int>> {
+  var angles = List.filled(2, List<F64>())
+
+  // This looks once in the middle of each frame, of which there are 24 a second.
+  wait(30ms)
+  for frame in 0..200 {
+    for i, clip in [".clip-first", ".clip-second"] {
+      if tab.count(css("{clip} .waiting")) == 0 { angles[i].push(angle(tab, "{clip} .cel")) }
+    }
+
+    if not angles[1].is_empty() and tab.count(css(".waiting")) == 2 {
+      return angles.map(turns => percentages(turns))
+    }
+
+    wait(Duration.from_ms((frame + 1) * 1000 / 24 - frame * 1000 / 24))
+  }
+
+  panic("the clips didn't both play")
+}
+
+fn percentages(angles: [F64]) -> List<Int> {
+  (start, end) = (angles[0], angles[angles.size - 1])
+  angles.map(degrees => (100.0 * (degrees - start) / (end - start)).round().to_int_clamped(0, 100))
+}
+
 fn angle(tab: BrowserTab, selector: Str) -> F64 {
   transform = tab.attribute(css(selector), "transform") else panic("it has no transform")
   (_, degrees) = transform.cut_last('(')

@@ -42,7 +42,18 @@ pub fn Round.pair(self) -> Pair {
 }
 
 pub fn Round.chart_of(self, clip: Clip) -> Chart {
+  claim (result == @pair().wanted) == (clip == @deal.wanted)
+  claim (result == @pair().other) == (clip != @deal.wanted)
+
   if clip == @deal.wanted { @pair().wanted } else { @pair().other }
+}
+
+// The clips are the two charts of one pair, so nobody is asked to tell a motion from itself.
+pub proof fn shows_one_pair(round: Round) {
+  spec pair = round.pair()
+  spec shown = (round.chart_of(:first), round.chart_of(:second))
+  claim shown == (pair.wanted, pair.other) or shown == (pair.other, pair.wanted)
+  claim shown.0 != shown.1
 }
 
 // Returns false if the pair has been answered already, since only the first answer counts.
@@ -51,6 +62,9 @@ pub fn Round.pick(edit self, clip: Clip) -> Bool {
   claim result == (old @picked is none)
   claim if result { @staircase == (old @staircase).after(not is_miss) } else { self == old self }
   claim @quality == old @quality and @level == old @level and @deal == old @deal
+
+  // The same charts stay up to be studied, even if the answer changes the level.
+  claim every shown: Clip { @chart_of(shown) == (old self).chart_of(shown) }
 
   if @picked is not none { return false }
   is_right = clip == @deal.wanted
