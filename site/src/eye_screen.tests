@@ -75,6 +75,11 @@ test "a round narrows after two right in a row, widens after a miss, and is summ
   expect tab.texts(css(".qualities small")) == ["Level 3 of 8", "Level 2 of 8", "Level 2 of 8"]
   tab.click("Another round")
   expect tab.texts(css(".eyebrow")) == ["Pair 1 of 10 · Level 3"]
+
+  // The last round ended on one right answer, so this makes two in a row.
+  answer(tab, is_right: true)
+  tab.click("Next pair")
+  expect tab.texts(css(".eyebrow")) == ["Pair 2 of 10 · Level 4"]
 }
 
 test "a round outlasts a visit to the desk, and a press on its own quality" {

@@ -31,6 +31,11 @@ pub type Round {
   claim @answers.size <= round_length
 
 pub fn Round.new(quality: Quality, staircase: Staircase, deal: Deal) -> Round {
+  // A round takes up where the last one ended, even halfway through two in a row.
+  claim result.staircase == staircase and result.level == staircase.level
+  claim result.quality == quality and result.deal == deal
+  claim result.picked is none and result.answers.is_empty()
+
   Round { quality, staircase, level: staircase.level, deal }
 }
 
@@ -62,6 +67,9 @@ pub fn Round.pick(edit self, clip: Clip) -> Bool {
   claim result == (old @picked is none)
   claim if result { @staircase == (old @staircase).after(not is_miss) } else { self == old self }
   claim @quality == old @quality and @level == old @level and @deal == old @deal
+  claim if result {
+    @picked == clip and @answers == old @answers + [Answer { level: @level, is_right: not is_miss }]
+  }
 
   // The same charts stay up to be studied, even if the answer changes the level.
   claim every shown: Clip { @chart_of(shown) == (old self).chart_of(shown) }
@@ -76,12 +84,36 @@ pub fn Round.pick(edit self, clip: Clip) -> Bool {
 
 // Moves on, unless this pair is unanswered or was the last.
 pub fn Round.deal_next(edit self, deal: Deal) {
-  claim @staircase == old @staircase and @quality == old @quality
+  spec may_move_on = old @picked is not none and old @answers.size < round_length
+  claim @staircase == old @staircase and @quality == old @quality and @answers == old @answers
+  claim if may_move_on { @picked is none and @deal == deal } else { self == old self }
 
   if @picked is none or @is_over() { return }
   @picked = none
   @level = @staircase.level
   @deal = deal
+}
+
+// The staircase's rule as an apprentice meets it, from one pair on show to the next.
+pub proof fn next_pair_follows_the_answer(round: Round, clip: Clip, deal: Deal) {
+  require round.picked is none
+
+  spec is_right = round.chart_of(clip) == round.pair().wanted
+  spec next = answered(round, clip, deal)
+  claim (next.level > round.level)
+    == (is_right and round.staircase.has_one_right and round.level < top_level)
+  claim (next.level < round.level) == (not is_right and round.level > 1)
+  claim next.staircase.has_one_right == (is_right and not round.staircase.has_one_right)
+  claim next.picked is none and next.quality == round.quality
+}
+
+// Answers a pair and goes on to the next, which may be in another round.
+spec fn answered(round: Round, clip: Clip, deal: Deal) -> Round {
+  var next = round
+  _ = next.pick(clip)
+  if next.is_over() { return Round(next.quality, next.staircase, deal) }
+  next.deal_next(deal)
+  next
 }
 
 pub fn Round.is_over(self) -> Bool { @answers.size == round_length }
