@@ -61,7 +61,7 @@ pub fn train(quality: Quality) {
 
 pub fn pick(clip: Clip) {
   if not @current.pick(clip) { return }
-  saved.set_staircase(@current.quality, @current.staircase)
+  saved.add_answer(@current.quality, @current.is_answered_right())
   play_from_start()
 }
 

@@ -61,7 +61,7 @@ view Qualities() {
 
 view Outcome() {
   live wanted = eye.current.deal.wanted
-  live is_right = eye.current.picked == @wanted
+  live is_right = eye.current.is_answered_right()
 
   if not eye.is_answered {
     <h3>"Watch both, then choose."</h3>

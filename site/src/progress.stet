@@ -40,6 +40,26 @@ pub fn Progress.staircase(self, quality: Quality) -> edit Staircase {
   }
 }
 
+pub fn Progress.add_answer(edit self, quality: Quality, is_right: Bool) {
+  claim @staircase(quality) == (old self).staircase(quality).after(is_right)
+
+  // Training one quality never costs anyone their level in another, or a take.
+  claim every other: Quality {
+    other == quality or @staircase(other) == (old self).staircase(other)
+  }
+
+  claim @takes == old @takes
+
+  @staircase(quality) = @staircase(quality).after(is_right)
+}
+
+pub fn Progress.add_take(edit self, handed_in: Take) {
+  claim @takes == old @takes + [handed_in]
+  claim self == Progress { ..old self, takes: @takes }
+
+  @takes.push(handed_in)
+}
+
 pub fn Progress.best_score(self, shot: Str) -> Int? {
   @takes.filter(it => it.shot == shot).map(it => it.score).max()
 }

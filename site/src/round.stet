@@ -67,6 +67,7 @@ pub fn Round.pick(edit self, clip: Clip) -> Bool {
   claim result == (old @picked is none)
   claim if result { @staircase == (old @staircase).after(not is_miss) } else { self == old self }
   claim @quality == old @quality and @level == old @level and @deal == old @deal
+  claim if result { @is_answered_right() == not is_miss }
   claim if result {
     @picked == clip and @answers == old @answers + [Answer { level: @level, is_right: not is_miss }]
   }
@@ -118,13 +119,15 @@ spec fn answered(round: Round, clip: Clip, deal: Deal) -> Round {
 
 pub fn Round.is_over(self) -> Bool { @answers.size == round_length }
 
+pub fn Round.is_answered_right(self) -> Bool { @picked == @deal.wanted }
+
 pub fn Round.right_count(self) -> Int { @answers.count(answer => answer.is_right) }
 
 // What the latest answer does to the next pair.
 pub fn Round.consequence(self) -> Text {
   if @staircase.level > @level { return "That's two in a row, so the difference shrinks." }
   if @staircase.level < @level { return "The difference grows." }
-  if @picked != @deal.wanted { return "The difference is already as wide as it goes." }
+  if not @is_answered_right() { return "The difference is already as wide as it goes." }
   if @level == top_level { return "The difference is already as fine as it goes." }
   "Get the next one too, and the difference shrinks."
 }

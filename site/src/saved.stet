@@ -2,16 +2,16 @@
 import storage
 import ./progress { Progress, Take }
 import ./quality { Quality }
-import ./staircase { Staircase }
 
 live slot = storage.slot("progress", Progress {})
 
 pub live so_far = @slot.value
 
-pub fn add_take(handed_in: Take) { @slot.change(it => it.takes.push(handed_in)) }
+pub fn add_take(handed_in: Take) { @slot.change(it => it.add_take(handed_in)) }
 
-pub fn set_staircase(quality: Quality, staircase: Staircase) {
-  @slot.change(it => it.staircase(quality) = staircase)
+// This takes the answer and not the round's level, which is out of date in a tab that has slept.
+pub fn add_answer(quality: Quality, is_right: Bool) {
+  @slot.change(it => it.add_answer(quality, is_right))
 }
 
 pub fn erase() { @slot.set(Progress {}) }

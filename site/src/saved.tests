@@ -1,4 +1,5 @@
-import test_tabs { css, open_blank_tab, open_tab }
+import random
+import test_tabs { BrowserTab, css, open_blank_tab, open_tab }
 import ./helpers { answer, hand_in }
 
 with test_tabs
@@ -67,4 +68,92 @@ test "takes that were saved with only a score and faults keep their names beside
     "1 A sudden draft Spacing too even 70%",
   ]
   expect tab.is_visible("Spacing too even in 1 of 5 charts.")
+}
+
+const three_levels = `{"easing":{"level":3},"spacing":{"level":5},"holds":{"level":7}}`
+
+// Gives an answer without looking, and returns whether it was right.
+fn guess(tab: BrowserTab) -> Bool {
+  tab.press("1")
+  tab.is_visible("Right, it's clip 1.")
+}
+
+test "each quality starts from its own saved level, and an answer saves only that one" {
+  tab = open_blank_tab()
+  tab.store(:local, "progress", three_levels.replace(`"level"`, `"has_one_right":true,"level"`))
+  tab.visit("/")
+  tab.click("Hand it in")
+  var levels = [3, 5, 7]
+  trained = each(0..3)
+  tab.click("Logbook")
+  tab.click("Train for {["easing", "spacing", "holds"][trained]}")
+  expect tab.texts(css(".eyebrow")) == ["Pair 1 of 10 · Level {levels[trained]}"]
+
+  levels[trained] += if guess(tab) { 1 } else { -1 }
+  expect tab.texts(css(".qualities small")) == levels.map(level => "Level {level} of 8")
+  tab.reload()
+  tab.click("Logbook")
+  expect tab.texts(css(".level")) == levels.map(level => "Your eye is at level {level} of 8.")
+  expect tab.texts(css("tbody tr")) == ["1 Rolling to rest Spacing too even · Wrong holds 0%"]
+}
+
+// The rule for one quality's level, as SPEC.md and README.md give it.
+data ModelEye { level: Int, streak: Int = 0 }
+
+fn ModelEye.answer(edit self, is_right: Bool) {
+  @streak = if is_right { @streak + 1 } else { 0 }
+  if not is_right and @level > 1 { @level -= 1 }
+  if is_right and @streak % 2 == 0 and @level < 8 { @level += 1 }
+}
+
+test "the levels follow the answers, through changes of quality and of tab, and reloads" {
+  set_time_limit(120s)
+  tabs = [open_blank_tab(), open_blank_tab()]
+  tabs[0].store(:local, "progress", three_levels)
+  for tab in tabs {
+    tab.visit("/")
+    tab.click("Train your eye")
+  }
+
+  var rng = random.new(each(0..4)), qualities = [0, 0], front = 0
+  var eyes = [3, 5, 7].map(level => ModelEye { level })
+  for _ in 0..50 {
+    (tab, quality) = (tabs[front], qualities[front])
+    match rng.below(10) {
+      0 => {
+        tab.reload()
+        tab.click("Train your eye")
+        qualities[front] = 0
+      }
+      1 | 2 => {
+        qualities[front] = rng.below(3)
+        tab.click(css(".qualities button:nth-child({qualities[front] + 1})"))
+      }
+      3 | 4 => front = 1 - front
+      else => {
+        for onward in ["Next pair", "Another round"] {
+          if tab.is_visible(onward) { tab.click(onward) }
+        }
+
+        expect tab.texts(css(".eyebrow"))[0].ends_with("Level {eyes[quality].level}")
+        eyes[quality].answer(guess(tab))
+      }
+    }
+
+    for either in tabs {
+      expect either.texts(css(".qualities small")) == eyes.map(it => "Level {it.level} of 8")
+    }
+  }
+}
+
+test "a tab that slept through another's misses doesn't bring back its old level" {
+  tab = open_blank_tab()
+  tab.store(:local, "progress", `{"easing":{"level":7}}`)
+  tab.visit("/")
+  tab.click("Train your eye")
+  tab.hide()
+  tab.store(:local, "progress", three_levels, is_heard: false)
+  tab.show()
+  answer(tab, is_right: false)
+  expect tab.texts(css(".qualities small")) == ["Level 2 of 8", "Level 5 of 8", "Level 7 of 8"]
 }
