@@ -9,13 +9,17 @@ pub const tolerance = 5 * percent
 // A drawing whose tick, or whose hold, isn't the original's.
 pub data Slip { key drawing: Int, mine: Int, original: Int }
 
-pub data Verdict {
-  drawings: Int,
-  stray_ticks: List<Slip>,
-  wrong_holds: List<Slip>,
+pub type Verdict {
+  pub readonly drawings: Int,
+  pub readonly stray_ticks: List<Slip>,
+  pub readonly wrong_holds: List<Slip>,
   is_reversed: Bool,
   is_too_even: Bool,
 }
+  // A key pose's tick can't stray, but its hold can be wrong.
+  claim @stray_ticks.size <= @drawings - 2 and @wrong_holds.size <= @drawings
+  claim if @is_reversed or @is_too_even { not @stray_ticks.is_empty() }
+  claim not (@is_reversed and @is_too_even)
 
 pub fn check_chart(mine: Chart, original: Chart) -> Verdict {
   require mine.fits(original)
@@ -25,6 +29,10 @@ pub fn check_chart(mine: Chart, original: Chart) -> Verdict {
 
   claim result.finds(:holds) == (mine.holds() != original.holds())
   claim result.passes() == (is_spaced_right and mine.holds() == original.holds())
+  claim result.stray_ticks.size
+    == range_list(0, mine.drawings()).count(i => (mine.ticks[i] - original.ticks[i]).abs() > 50)
+  claim result.wrong_holds.size
+    == range_list(0, mine.drawings()).count(i => mine.holds()[i] != original.holds()[i])
 
   // Nobody whose ticks are all in place is told that they're reversed or too even.
   claim if is_spaced_right { not result.finds(:easing) and not result.finds(:spacing) }
@@ -38,6 +46,11 @@ pub fn check_chart(mine: Chart, original: Chart) -> Verdict {
   claim if unevenness(mine) >= unevenness(original) { not result.finds(:spacing) }
 
   stray_ticks = slips(mine.ticks, original.ticks, tolerance)
+
+  // Only the in-betweens can stray.
+  spec last = mine.drawings() - 1
+  prove range_list(0, last + 1) == [0] + range_list(1, last) + [last]
+
   is_off = not stray_ticks.is_empty()
   is_reversed = is_off and eases_against(mine, original)
   Verdict {
@@ -52,6 +65,7 @@ pub fn check_chart(mine: Chart, original: Chart) -> Verdict {
 fn slips(mine: [Int], original: [Int], allowed: Int) -> List<Slip> {
   require mine.size == original.size
   claim result.is_empty() == every i in 0..mine.size { (mine[i] - original[i]).abs() <= allowed }
+  claim result.size == range_list(0, mine.size).count(i => (mine[i] - original[i]).abs() > allowed)
 
   var found = List<Slip>()
   for drawing in 0..mine.size {
@@ -119,5 +133,8 @@ pub fn Verdict.holds_right(self) -> Int { @drawings - @wrong_holds.size }
 
 // The percentage of ticks and holds that are right. It's rounded down, so only a pass gets 100.
 pub fn Verdict.score(self) -> Int {
+  claim (result == 100) == @passes()
+  claim 0 <= result <= 100
+
   100 * (@ticks_in_place() + @holds_right()) / (@in_betweens() + @drawings)
 }

@@ -60,13 +60,7 @@ fn new_surprise() -> Attempt { Attempt(surprise_shot(Random.below(1_000_000_000)
 pub fn hand_in() {
   finish_drag()
   checked = @attempts[@shot_index].hand_in() else return
-  saved.add_take(Take {
-    shot: @shot.title,
-    score: checked.score(),
-    faults: checked.faults(),
-    has_ticks_out_of_place: checked.has_ticks_out_of_place(),
-  })
-
+  saved.add_take(Take(@shot.title, checked))
   @history.clear()
   present()
 }

@@ -64,3 +64,22 @@ test "erasing asks first, and then takes the scores, the levels and the round" {
   tab.click("Train for easing")
   expect tab.texts(css(".eyebrow")) == ["Pair 1 of 10 · Level 2"]
 }
+
+test "a chart with one slip in sixteen isn't passed anywhere, until that's put right" {
+  set_time_limit(120s)
+  tab = open_tab("/")
+  tab.click("Shot 8: Over the rooftops")
+  hand_in(tab, [4, 12, 27, 56, 73, 88, 96], [6, 3, 3, 2, 1, 2, 3, 4])
+  expect tab.texts(css(".best, .stamp, .score")) == ["93%", "Retake", "93%"]
+  tab.click("Logbook")
+  expect tab.texts(css("h2, tbody tr"))
+    == ["0 of 8 set shots passed", "1 Over the rooftops Ticks out of place 93%"]
+
+  tab.click("Rebuild a shot")
+  tab.click("Revise it")
+  hand_in(tab, [4, 12, 27, 55], [])
+  expect tab.texts(css(".best, .stamp, .score")) == ["OK", "OK", "100%"]
+  tab.click("Logbook")
+  expect tab.texts(css("h2, tbody tr"))[..2]
+    == ["1 of 8 set shots passed", "2 Over the rooftops Passed 100%"]
+}

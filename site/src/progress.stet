@@ -1,5 +1,6 @@
 // What's remembered about an apprentice from one visit to the next.
 import json { Json }
+import ./checker { Verdict }
 import ./quality { Quality }
 import ./shots { reel }
 import ./staircase { Staircase }
@@ -14,7 +15,25 @@ pub data Take {
 
 pub Take is Json
 
+pub fn Take.new(shot: Str, verdict: Verdict) -> Take {
+  claim result.shot == shot and result.score == verdict.score()
+  claim every quality: Quality { result.faults.has(quality) == verdict.finds(quality) }
+  claim result.has_ticks_out_of_place == verdict.has_ticks_out_of_place()
+
+  // The logbook never passes a chart that the checker sent back, or the other way round.
+  claim (result.summary() == "Passed") == verdict.passes()
+
+  Take {
+    shot,
+    score: verdict.score(),
+    faults: verdict.faults(),
+    has_ticks_out_of_place: verdict.has_ticks_out_of_place(),
+  }
+}
+
 pub fn Take.summary(self) -> Text {
+  claim (result == "Passed") == (@score == 100)
+
   if @score == 100 { return "Passed" }
   var names = @faults.map(quality => "{quality.mistake}")
 
@@ -61,6 +80,16 @@ pub fn Progress.add_take(edit self, handed_in: Take) {
 }
 
 pub fn Progress.best_score(self, shot: Str) -> Int? {
+  claim match result {
+    none => every it in @takes { it.shot != shot }
+    some(best) => any it in @takes { it.shot == shot and it.score == best }
+  }
+
+  // A worse take never costs anyone their best score.
+  claim every it in @takes {
+    if it.shot == shot { result is some(best) and best >= it.score }
+  }
+
   @takes.filter(it => it.shot == shot).map(it => it.score).max()
 }
 

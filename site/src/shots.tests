@@ -16,6 +16,15 @@ fn has_its_ease(shot: Shot) -> Bool {
 expect reel.all(has_its_ease)
 expect reel.map(shot => shot.original.frames()) == [24, 24, 24, 24, 24, 30, 30, 36]
 
+// Scores are saved under a shot's title, so a new title would lose them, and a repeated one would
+// share them.
+test "each shot keeps a title of its own" {
+  expect reel.map(shot => shot.title) + [surprise_shot(0).title] == [
+    "Rolling to rest", "The big drum", "Come on in", "Paper balloon", "A sudden draft",
+    "The softest beat", "Second thoughts", "Over the rooftops", "Surprise shot",
+  ]
+}
+
 test "a surprise shot has the ease that it says" (seed: Int) {
   expect has_its_ease(surprise_shot(seed))
 }
