@@ -37,6 +37,10 @@ pub fn check_chart(mine: Chart, original: Chart) -> Verdict {
   // Nobody whose ticks are all in place is told that they're reversed or too even.
   claim if is_spaced_right { not result.finds(:easing) and not result.finds(:spacing) }
 
+  spec strength = pull_along(original, original)
+  claim result.finds(:easing)
+    == (not is_spaced_right and strength > 0 and 4 * pull_along(mine, original) <= -strength)
+
   claim result.finds(:spacing)
     == (not is_spaced_right
       and not result.finds(:easing)
@@ -81,13 +85,65 @@ fn slips(mine: [Int], original: [Int], allowed: Int) -> List<Slip> {
 // product of two charts' easings, so it's negative when their ticks are pulled opposite ways, and a
 // chart's agreement with itself is the square of how strongly it eases.
 fn agreement(a: Chart, b: Chart) -> Int {
+  require a.fits(b)
+  claim result == pull_along(a, b)
+
   steps = a.drawings() - 1
   var total = 0
   for i in 1..steps {
+    invariant total == range_list(1, i).sum(j => pull(a, j) * pull(b, j))
+
     total += (a.ticks[i] * steps - i * travel) * (b.ticks[i] * steps - i * travel)
   }
 
   total
+}
+
+// How far a tick is past its even place, multiplied by the number of steps.
+spec fn pull(chart: Chart, drawing: Int) -> Int {
+  chart.ticks[drawing] * (chart.drawings() - 1) - drawing * travel
+}
+
+spec fn pull_along(mine: Chart, original: Chart) -> Int {
+  range_list(1, original.drawings() - 1).sum(i => pull(mine, i) * pull(original, i))
+}
+
+// Nobody is told that their easing is reversed unless a tick is on the wrong side of its even
+// place.
+pub proof fn reversed_has_a_tick_on_the_wrong_side(mine: Chart, original: Chart) {
+  require mine.fits(original)
+  require every i in 1..original.drawings() - 1 {
+    not (pull(mine, i) < 0 < pull(original, i)) and not (pull(original, i) < 0 < pull(mine, i))
+  }
+
+  claim not check_chart(mine, original).finds(:easing)
+}
+
+// A stray chart is always caught if every tick is on the wrong side, at least a quarter as far out.
+pub proof fn all_on_the_wrong_side_is_reversed(mine: Chart, original: Chart) {
+  require mine.fits(original)
+  require any i in 1..original.drawings() - 1 { pull(original, i) != 0 }
+  require every i in 1..original.drawings() - 1 { opposes(pull(mine, i), pull(original, i)) }
+
+  spec verdict = check_chart(mine, original)
+  claim verdict.finds(:easing) or verdict.stray_ticks.is_empty()
+
+  opposed_pulls_add_up(mine, original, original.drawings() - 1)
+}
+
+spec fn opposes(mine: Int, original: Int) -> Bool {
+  original == 0 or 4 * mine <= -original < 0 or 0 < -original <= 4 * mine
+}
+
+proof fn opposed_pulls_add_up(mine: Chart, original: Chart, end: Int) {
+  require mine.fits(original) and 1 <= end < original.drawings()
+  require every i in 1..end { opposes(pull(mine, i), pull(original, i)) }
+
+  spec strength = range_list(1, end).sum(i => pull(original, i) * pull(original, i))
+  claim 4 * range_list(1, end).sum(i => pull(mine, i) * pull(original, i)) <= -strength <= 0
+  claim strength > 0 or every i in 1..end { pull(original, i) == 0 }
+
+  if end > 1 { opposed_pulls_add_up(mine, original, end - 1) }
 }
 
 // Whether it eases the opposite way, at least a quarter as strongly as the original.

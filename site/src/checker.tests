@@ -21,6 +21,21 @@ test "easing the other way is reversed from a quarter of the strength, and below
   expect check_ticks([21, 44, 71]).faults() == [:spacing]
 }
 
+// The original's pulls, squared, add up to 1232, and a quarter of that is 308. These charts' pulls,
+// times the original's, add up to -320, -304 and 632.
+test "ticks that are pulled both ways are reversed only if the wrong way wins" {
+  expect check_ticks([5, 40, 95]).faults() == [:easing]
+  expect check_ticks([5, 40, 96]).faults() == []
+  expect check_ticks([15, 74, 91]).faults() == []
+}
+
+test "a chart that's in place isn't reversed, and an even original has no easing to reverse" {
+  mine = Chart.written([23, 48, 73], holds)
+  expect check_chart(mine, Chart.written([27, 52, 77], holds)).faults() == []
+  expect check_chart(mine, Chart.written([27, 54, 77], holds)).faults() == [:easing]
+  expect check_chart(reel[0].original, Chart.written([25, 50, 75], holds)).faults() == []
+}
+
 // The original's unevenness is 48. These charts have 34, 36 and 36.
 test "easing the right way is too even below three quarters of the unevenness" {
   expect check_ticks([39, 67, 87]).faults() == [:spacing]
