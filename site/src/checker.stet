@@ -46,6 +46,9 @@ pub fn check_chart(mine: Chart, original: Chart) -> Verdict {
       and not result.finds(:easing)
       and 4 * unevenness(mine) < 3 * unevenness(original))
 
+  claim result.has_ticks_out_of_place()
+    == not (is_spaced_right or result.finds(:easing) or result.finds(:spacing))
+
   // Nobody whose steps are as uneven as the original's is told that they're too alike.
   claim if unevenness(mine) >= unevenness(original) { not result.finds(:spacing) }
 
@@ -172,7 +175,11 @@ pub fn Verdict.finds(self, quality: Quality) -> Bool {
 }
 
 // The qualities that the apprentice got wrong, with the most serious first.
-pub fn Verdict.faults(self) -> List<Quality> { Quality.all.filter(quality => @finds(quality)) }
+pub fn Verdict.faults(self) -> List<Quality> {
+  claim every quality: Quality { result.has(quality) == @finds(quality) }
+
+  Quality.all.filter(quality => @finds(quality))
+}
 
 // Whether there are stray ticks that are neither reversed nor too even.
 pub fn Verdict.has_ticks_out_of_place(self) -> Bool {

@@ -10,6 +10,13 @@ pub fn remarks_on(verdict: Verdict, shot: Shot) -> List<Remark> {
   // Nobody is sent back for a retake without being told why.
   claim if not verdict.passes() { result.size > 0 }
 
+  // The notes give just the names that the checker found.
+  claim if verdict.passes() { result.is_empty() }
+  claim every quality: Quality {
+    verdict.finds(quality) == (any remark in result { remark.title == quality.mistake })
+  }
+  claim verdict.has_ticks_out_of_place() == (any remark in result { remark.title == "Ticks out of place" })
+
   var remarks = List<Remark>()
   eased = "The original {shot.ease.motion}, so its ticks crowd {shot.ease.crowding}."
   if verdict.finds(:easing) {
