@@ -16,12 +16,17 @@ pub type Attempt {
   pub readonly is_handed_in: Bool = false,
 }
   claim @chart.fits(@shot.original)
+  claim every method { @shot == old @shot }
 
 // An attempt begins with even ticks and even holds, which give nothing away.
-pub fn Attempt.new(shot: Shot) -> Attempt { Attempt { shot, chart: shot.original.evened() } }
+pub fn Attempt.new(shot: Shot) -> Attempt {
+  claim result.shot == shot and not result.is_handed_in
+
+  Attempt { shot, chart: shot.original.evened() }
+}
 
 pub fn Attempt.apply(edit self, change: Change) {
-  claim @shot == old @shot
+  claim @shot == old @shot and @is_handed_in == old @is_handed_in
 
   // The original's chart is on show after a hand-in, so the apprentice's is locked.
   claim if old @is_handed_in { self == old self }
@@ -38,14 +43,28 @@ pub fn Attempt.apply(edit self, change: Change) {
 
 // Returns none if it had been handed in already.
 pub fn Attempt.hand_in(edit self) -> Verdict? {
+  claim @is_handed_in and @chart == old @chart
+  claim if old @is_handed_in {
+    result is none
+  } else {
+    result == check_chart(@chart, @shot.original)
+  }
+
   if @is_handed_in { return none }
   @is_handed_in = true
   @verdict()
 }
 
-pub fn Attempt.take_back(edit self) { @is_handed_in = false }
+pub fn Attempt.take_back(edit self) {
+  claim not @is_handed_in and @chart == old @chart
+
+  @is_handed_in = false
+}
 
 pub fn Attempt.verdict(self) -> Verdict? {
+  // Nobody gets the checker's notes while they can still change the chart.
+  claim (result is none) == not @is_handed_in
+
   if @is_handed_in { check_chart(@chart, @shot.original) } else { none }
 }
 

@@ -211,3 +211,15 @@ test "the strip's playhead is on the frame that's showing" {
   (strip, playhead) = (tab.bounding_box(css("#strip")), tab.bounding_box(css(".playhead")))
   expect (playhead.x - strip.x - strip.width / 4.0).abs() < 1.0
 }
+
+// Undo puts back a whole attempt, so the attempt's own claims don't cover it.
+test "Undo neither unlocks a chart that's handed in, nor hands in one that's been taken back" {
+  tab = open_tab("/")
+  hand_in(tab, [30], [])
+  tab.focus("Tick 1")
+  for key in ["ctrl+z", "right"] { tab.press(key) }
+  expect ticks(tab) == [30, 50, 75] and tab.texts(css(".stamp")) == ["Retake"]
+  tab.click("Revise it")
+  tab.press_in("Tick 1", "ctrl+z")
+  expect ticks(tab) == [30, 50, 75] and tab.count(css(".stamp, .original")) == 0
+}

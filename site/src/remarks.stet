@@ -15,7 +15,9 @@ pub fn remarks_on(verdict: Verdict, shot: Shot) -> List<Remark> {
   claim every quality: Quality {
     verdict.finds(quality) == (any remark in result { remark.title == quality.mistake })
   }
-  claim verdict.has_ticks_out_of_place() == (any remark in result { remark.title == "Ticks out of place" })
+
+  claim verdict.has_ticks_out_of_place()
+    == (any remark in result { remark.title == "Ticks out of place" })
 
   var remarks = List<Remark>()
   eased = "The original {shot.ease.motion}, so its ticks crowd {shot.ease.crowding}."
