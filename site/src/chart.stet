@@ -35,9 +35,14 @@ pub fn Chart.is_in_between(self, drawing: Int) -> Bool { 0 < drawing < @drawings
 
 pub fn Chart.holds(self) -> List<Int> {
   claim result.sum() == @frames()
-  claim result.size == @drawings() and every hold in result { hold >= 1 }
+  claim result.size == @drawings() and every frames in result { frames >= 1 }
+  claim every i in 0..@drawings() { result[i] == hold(self, i) }
 
   marks.gaps(@edges)
+}
+
+pub spec fn hold(chart: Chart, drawing: Int) -> Int {
+  chart.edges[drawing + 1] - chart.edges[drawing]
 }
 
 // How far a chart's steps are from being equal, whatever order they come in. It's multiplied by the
@@ -76,6 +81,9 @@ pub fn Chart.move_tick(edit self, drawing: Int, goal: Int) {
 // Changes the frame on which a drawing comes up. Key pose A always opens the shot.
 pub fn Chart.move_edge(edit self, drawing: Int, frame: Int) {
   claim @ticks == old @ticks and @frames() == old @frames()
+  claim if 0 < drawing < @drawings() and drawing <= frame <= @frames() - (@drawings() - drawing) {
+    @edges[drawing] == frame
+  }
 
   if 0 < drawing < @drawings() { @edges = marks.slide(@edges, drawing, frame, 1) }
 }
@@ -85,6 +93,7 @@ pub fn Chart.move_edge(edit self, drawing: Int, frame: Int) {
 pub fn Chart.lengthen(edit self, drawing: Int) {
   require 0 <= drawing < @drawings()
   claim @ticks == old @ticks and @frames() == old @frames()
+  claim hold(self, drawing) == min(hold(old self, drawing) + 1, @frames() - (@drawings() - 1))
 
   end = @edges[drawing + 1]
   later_drawings = @drawings() - 1 - drawing
@@ -99,6 +108,7 @@ pub fn Chart.lengthen(edit self, drawing: Int) {
 pub fn Chart.shorten(edit self, drawing: Int) {
   require 0 <= drawing < @drawings()
   claim @ticks == old @ticks and @frames() == old @frames()
+  claim hold(self, drawing) == max(hold(old self, drawing) - 1, 1)
 
   (start, end) = (@edges[drawing], @edges[drawing + 1])
   if end - start == 1 { return }

@@ -39,6 +39,15 @@ pub fn slide(marks: [Int], index: Int, goal: Int, room: Int) -> List<Int> {
     result[index] == goal
   }
 
+  // Another mark moves only if it's in the way, and no further than it has to.
+  claim every i in 0..index {
+    result[i] == min(marks[i], result[index] - (index - i) * room)
+  }
+
+  claim every i in index + 1..marks.size {
+    result[i] == max(marks[i], result[index] + (i - index) * room)
+  }
+
   last = marks.size - 1
   proof has_room(marks, room, last)
   place = max(index * room, min(goal, marks[last] - (last - index) * room))

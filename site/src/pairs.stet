@@ -1,5 +1,5 @@
 // Pairs of motions that differ in just one quality.
-import ./chart { Chart, travel, unevenness }
+import ./chart { Chart, hold, travel, unevenness }
 import ./quality { Quality }
 import ./staircase { Level }
 
@@ -111,5 +111,3 @@ spec fn unevenness_gap(pair: Pair) -> Int { unevenness(pair.other) - unevenness(
 spec fn percent_held(pair: Pair, late: Int) -> Int {
   100 * hold(pair.wanted, late) / hold(pair.other, late)
 }
-
-spec fn hold(chart: Chart, drawing: Int) -> Int { chart.edges[drawing + 1] - chart.edges[drawing] }
