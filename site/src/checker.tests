@@ -75,3 +75,19 @@ test "in every set shot, each mistake by itself gets just its own name" {
     == [:spacing]
   expect check_chart(Chart(original.ticks, original.evened().edges), original).faults() == [:holds]
 }
+
+// The claims cover only calls that return. Ticks are at least 1% apart, so no chart is larger.
+test "the largest chart can be checked and scored" {
+  ticks = List.filled_by(99, i => i + 1)
+  ones = List.filled(100, 1)
+  verdict = check_chart(Chart.written(ticks, [2] + ones), Chart.written(ticks, ones + [2]))
+  expect verdict.faults() == [:holds] and verdict.score() == 99
+}
+
+test "every set shot can be checked with its ticks piled up at either key pose" {
+  original = reel[each(0..8)].original
+  goal = each(0, travel)
+  var mine = original
+  for drawing in 1..original.drawings() - 1 { mine.move_tick(drawing, goal) }
+  expect check_chart(mine, original).score() < 100
+}
