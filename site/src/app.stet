@@ -1,4 +1,5 @@
 import icons
+import widgets/dialog
 import widgets/tabs
 import widgets/tooltips { Tooltips }
 import ./desk_screen { DeskScreen }
@@ -7,7 +8,11 @@ import ./help { Help }
 import ./keys
 import ./logbook { Logbook }
 import ./navigation { Screen }
+import ./saved
 import ./tool_button { ToolButton }
+
+// Nothing on any screen erases the logbook unless the apprentice has said yes.
+claim before saved.erase() { dialog.confirm returned true }
 
 view Page() {
   <div class="app dark" on.keydown={keys.press(event)}>
