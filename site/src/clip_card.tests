@@ -105,3 +105,17 @@ test "the spacing that's played narrows after two right answers, and widens afte
 
   expect thirds == [21, 21, 23, 21, 18, 18]
 }
+
+test "the long hold isn't always on the same drawing" {
+  tab = open_pair("holds")
+  var places = Set<Int>()
+  for _ in 0..8 {
+    tab.press("1")
+    hitching = if tab.is_visible("Right, it's clip 1.") { 1 } else { 2 }
+    in_betweens = charted_holds(tab, hitching)[1..10]
+    places.add(in_betweens.find_where(hold => hold > in_betweens[0]) else panic("no hold is long"))
+    tab.click("Next pair")
+  }
+
+  expect places.size > 1
+}

@@ -107,3 +107,16 @@ test "either clip may be the wanted one, and the page says whether the answer wa
 
   expect wanted.size == 2
 }
+
+test "coming back to a quality whose round is over starts another, at the level that it reached" {
+  tab = open_training()
+  for i in 0..10 {
+    tab.press("1")
+    if i < 9 { tab.click("Next pair") }
+  }
+
+  level = tab.texts(css(".qualities small"))[0].replace(" of 8", "")
+  tab.click("Logbook")
+  tab.click("Train for easing")
+  expect tab.texts(css(".eyebrow")) == ["Pair 1 of 10 · {level}"]
+}

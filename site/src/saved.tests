@@ -157,3 +157,13 @@ test "a tab that slept through another's misses doesn't bring back its old level
   answer(tab, is_right: false)
   expect tab.texts(css(".qualities small")) == ["Level 2 of 8", "Level 5 of 8", "Level 7 of 8"]
 }
+
+test "erasing starts every quality's level again" {
+  tab = open_blank_tab()
+  tab.store(:local, "progress", three_levels)
+  tab.visit("/")
+  for label in ["Logbook", "Erase the logbook", "Erase"] { tab.click(label) }
+  tab.reload()
+  tab.click("Train your eye")
+  expect tab.texts(css(".qualities small")) == ["Level 2 of 8", "Level 2 of 8", "Level 2 of 8"]
+}
