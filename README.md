@@ -18,7 +18,9 @@ The logbook lists your takes. The Help button has a primer on charts, and the ke
 
 A tick is *stray* if it's more than 5% from the original's. A *step* is the distance from one drawing to the next, key poses included. A chart's *unevenness* is the sum of how far each step is from an exactly even step, with no rounding. Steps of 45, 30, 17 and 8 give 20 + 5 + 8 + 17 = 50.
 
-- Easing is **reversed** if some tick is stray, and the ticks are pulled from even spacing the opposite way to the original's, at least a quarter as strongly.
+A tick's *pull* is how far it is past its even place, so ticks at 45, 75 and 92 have pulls of 20, 25 and 17.
+
+- Easing is **reversed** if some tick is stray, and the ticks are pulled from even spacing the opposite way to the original's, at least a quarter as strongly. To measure that, multiply each pull by the original's and add them up. The sum has to be negative, and at least a quarter the size of the one that the original itself gets.
 - Spacing is **too even** just when some tick is stray, the easing isn't reversed, and the chart's unevenness is less than three quarters of the original's. Exactly three quarters isn't too even.
 - Stray ticks that are neither reversed nor too even are listed under **Ticks out of place,** and have no pairs of their own.
 
@@ -26,25 +28,53 @@ The notes, the offer of pairs and new logbook entries all follow this, on set an
 
 ## The rules that it keeps
 
-These are proved.
+The levels and the checker's thresholds were chosen by judgment, and haven't been tried on animators.
+
+### Proved
+
+On the desk:
 
 - **The holds add up to the shot's exact frame count,** after any changes, and every drawing keeps at least one frame (`attempt.stet`).
 - **The key poses never move** from the two ends of the chart, and the in-betweens stay in order between them (`chart.stet`).
+- **A change that has room is made.** A tick or an edge goes where it's put, and a hold gets longer or shorter by exactly one frame (`chart.stet`).
+- **A hand-in checks your chart against the original, once,** and locks it until you revise it. There's no verdict while it can be changed (`attempt.stet`). Undo swaps in a whole earlier attempt, so that it keeps the lock is only tested.
+
+In the checker (`checker.stet`):
+
+- **A chart passes just when every tick is within 5% and every hold is exact.** "Wrong holds" is found just when a hold differs, and ticks that are all in place are never called reversed or too even. The stray ticks and the wrong holds are counted exactly.
+- **Easing is called reversed just when the rule above says so.** A chart with no tick on the wrong side of its even place is never reversed. If the original eases at all, a stray chart with every tick on the wrong side, at least a quarter as far out, always is.
+- **Spacing is called too even just when the rule above says so.** A chart whose steps are at least as uneven as the original's is never called too even.
+- **Only a pass scores 100,** and every pass does. The rest score from 0 to 99, and their exact figure is only tested.
+- **The notes have just the names that the checker found,** and a chart that fails gets at least one (`remarks.stet`). So does the list of qualities that pairs are offered for.
+
+In eye training:
+
 - **A pair differs in just one quality:** which way its ticks lean, how uneven its steps are, or its holds. The other two measure exactly the same, as do the numbers of drawings and frames (`pairs.stet`).
-- **The difference shrinks only after two right answers in a row, and grows after a miss.** At the finest level it can't shrink, and at the widest it can't grow (`staircase.stet`). Each level's difference is smaller than the last's (`pairs.stet`), and only a pair's first answer counts (`round.stet`).
-- **A chart passes just when every tick is within 5% and every hold is exact.** "Wrong holds" is found just when a hold differs, and ticks that are all in place are never called reversed or too even (`checker.stet`). A chart that fails gets at least one remark (`remarks.stet`).
-- **Spacing is called too even just when the rule above says so.** A chart whose steps are at least as uneven as the original's is never called too even (`checker.stet`). Whether the easing is reversed, which that rule asks first, is only tested.
+- **The two clips are given the two charts of one pair,** which is at the round's level and in its quality. The right answer is the clip with the chart that's asked for, and answering doesn't change either chart (`round.stet`).
+- **The difference shrinks only after two right answers in a row, and grows after a miss.** At the finest level it can't shrink, and at the widest it can't grow (`staircase.stet`). Each level's difference is smaller than the last's (`pairs.stet`). Only a pair's first answer counts, a round can't move on without one, and a new round keeps the level and the streak that it's given (`round.stet`).
 
-These are only tested.
+In the logbook (`progress.stet`):
 
-- Which charts with stray ticks are called reversed.
+- **A new take reads "Passed" just when the chart passed,** and has the checker's score and faults. Adding it changes no other take and no level, and a shot's best score is the highest under its title.
+- **An answer moves only its own quality's level,** by the rule above. It leaves the other two, and the takes.
+- **Erasing runs only after a yes** in a dialog (`app.stet`). This proof relies on Stet's experimental model of pages.
+
+### Only tested
+
+Apart from that last one, the proofs stop at the files of rules. They don't cover what the page passes to those rules, or what it draws from their answers.
+
 - That an untouched chart is called too even on every shot. That's tried on all the set shots, and on 5,000 surprise ones.
-- That a hold's buttons and edges move the frames that you meant, and that drags, keys and Undo work.
-- All that the page shows, including the playback, the charts, the scores, and which clip of a pair is which.
-- That the notes, the offer of pairs and the logbook give the names that the checker found.
-- The surprise shots, saving, and two tabs sharing one logbook.
+- That each button, drag and key asks for the change that you meant, which drawing gives up or gains the frame, and that Undo works.
+- All that the page shows, including the playback, the charts, the notes and the scores. Pairs in each quality are watched frame by frame, answered, and compared with the charts below them.
+- That a failed take's row in the logbook has the same names as its notes, and the logbook's totals.
+- That a round is started from its quality's saved level, and that each answer is saved. Two tabs are compared with a plain model of the levels. If two tabs save within a few milliseconds, the browser may lose one change.
+- The surprise shots, and that each set shot has a title of its own.
+- That the rules don't panic, since the proofs are about calls that return. Every pair is made, and the checker is tried on extreme charts.
 
-The levels and the checker's thresholds were chosen by judgment, and haven't been tried on animators.
+### Checked as it runs
+
+- That a shot's original is a well-formed chart, as each is made.
+- That a saved level is from 1 to 8. If one isn't, the page starts with an empty logbook. Saved takes are trusted as they are.
 
 ## Where the brief was silent
 
@@ -52,11 +82,11 @@ The levels and the checker's thresholds were chosen by judgment, and haven't bee
 - A key pose's place is fixed, but its hold can be changed, and counts toward the frames.
 - A hold can't differ by less than a frame. So its difference is measured against the usual hold, and goes from 8 frames among twos to 5 frames among fours.
 - The original's chart and the overlay show only while yours is handed in and locked. You can revise it, and each hand-in is logged.
-- Scores and levels are saved in the browser. A right answer counts toward two in a row across rounds and visits. The charts on the desk last until a reload.
+- Scores and levels are saved in the browser. A right answer counts toward two in a row across rounds and visits. An answer moves the latest saved level, and a round starts again when it finds that another tab has changed that. The charts on the desk last until a reload.
 
 ## The code
 
-It's all in site/src. The files named above hold rules, and have no vars or views. `desk`, `eye`, `saved` and `navigation` hold the state, and `app` is the top view. Styles and tests sit beside the files that they're for.
+It's all in site/src. The files named above, apart from `app`, hold rules, and have no vars or views. `desk`, `eye`, `saved` and `navigation` hold the state, and `app` is the top view. Styles and tests sit beside the files that they're for.
 
 It uses Stet's look, icons, tabs, dialogs, tooltips, shortcuts, data table and undo, and the divider from extra/panes for the edges between holds. It leaves out these parts:
 
