@@ -16,3 +16,33 @@ test "going on from the last set shot comes back to a surprise that's waiting to
   tab.click("Next shot")
   expect sheet(tab) == left
 }
+
+fn shot_button(number: Int) -> Text { css("nav button:nth-child({number})") }
+
+fn every_sheet(tab: BrowserTab) -> List<List<Text>> {
+  List.filled_by(9, i => {
+    tab.click(shot_button(i + 1))
+    sheet(tab)
+  })
+}
+
+test "no way of leaving a shot changes any chart, except going on from a surprise to the next" {
+  set_time_limit(120s)
+  tab = open_tab("/")
+  are_handed_in = each(false, true)
+  for number in 1..=9 {
+    tab.click(shot_button(number))
+    tab.press_in("Tick 1", "shift+left")
+    if are_handed_in { tab.click("Hand it in") }
+  }
+
+  before = every_sheet(tab)
+  for from in 1..=9 {
+    tab.click(shot_button(from))
+    for screen in ["Train your eye", "Logbook", "Rebuild a shot"] { tab.click(screen) }
+    if are_handed_in { tab.click("Next shot") }
+    after = every_sheet(tab)
+    expect after[..8] == before[..8]
+    expect (after[8] != before[8]) == (are_handed_in and from == 9)
+  }
+}
