@@ -50,9 +50,8 @@ pub fn open_shot(index: Int) {
 
 // After the set shots comes one surprise after another.
 pub fn open_next_shot() {
-  next = min(@shot_index + 1, reel.size)
-  if next == reel.size and @attempts[next].is_handed_in { @attempts[next] = new_surprise() }
-  open_shot(next)
+  if @shot_index == reel.size and @is_handed_in { @attempts[@shot_index] = new_surprise() }
+  open_shot(min(@shot_index + 1, reel.size))
 }
 
 fn new_surprise() -> Attempt { Attempt(surprise_shot(Random.below(1_000_000_000))) }
