@@ -46,3 +46,24 @@ test "no way of leaving a shot changes any chart, except going on from a surpris
     expect (after[8] != before[8]) == (are_handed_in and from == 9)
   }
 }
+
+// Hands in the open shot untouched, and then again as a copy of the original's chart.
+fn pass_by_copying(tab: BrowserTab) {
+  tab.click("Hand it in")
+  figures = tab.texts(css(".answer")).map(text => {
+    text.replace("%", "").split(' ').list().filter_map(word => word.to_int())
+  })
+
+  tab.click("Revise it")
+  last = figures.size - 1
+  hand_in(tab, figures[1..last].map(it => it[0]), figures[..last].map(it => it[1]))
+  expect tab.texts(css(".stamp")) == ["OK"]
+}
+
+test "a new surprise isn't marked as passed because the last one was" {
+  tab = open_tab("/")
+  tab.click("Shot 9: Surprise shot")
+  pass_by_copying(tab)
+  tab.click("Next shot")
+  expect tab.texts(css(".best")) == []
+}
