@@ -67,3 +67,29 @@ test "a new surprise isn't marked as passed because the last one was" {
   tab.click("Next shot")
   expect tab.texts(css(".best")) == []
 }
+
+// The mark on each shot in the list, or "" if it has none.
+fn marks(tab: BrowserTab) -> List<Text> {
+  List.filled_by(9, i => tab.texts(css("nav button:nth-child({i + 1}) .best")).join(""))
+}
+
+test "a shot's mark is one that it earned itself, all through the reel and the surprises after it" {
+  set_time_limit(120s)
+  tab = open_tab("/")
+  var earned = List<Text>.filled(9, "")
+  for turn in 0..12 {
+    if turn % 4 == 1 { pass_by_copying(tab) } else { tab.click("Hand it in") }
+    if turn < 8 {
+      earned[turn] = tab.texts(css(".score"))[0].replace("100%", "OK")
+    }
+
+    tab.click("Next shot")
+    expect marks(tab) == earned
+  }
+
+  tab.reload()
+  expect marks(tab) == earned
+  tab.click("Logbook")
+  expect tab.texts(css("h2")) == ["2 of 8 set shots passed"]
+  expect tab.count(css("tbody tr"), showing: "Surprise shot") == 5
+}
