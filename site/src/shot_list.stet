@@ -2,6 +2,7 @@
 import ./cels { Cel }
 import ./desk
 import ./saved
+import ./shots { reel }
 import ./stage { Stage }
 
 pub view ShotList() {
@@ -19,7 +20,8 @@ pub view ShotList() {
           </Stage>
         </span>
         <span class="name"><b>"{index + 1}"</b>" {shot.title}"</span>
-        if saved.so_far.best_score(shot.title) is some(best) {
+        // The surprises share a title, so the best score under it may be another's.
+        if index < reel.size and saved.so_far.best_score(shot.title) is some(best) {
           <span class="best" class.passed={best == 100}>
             if best == 100 { "OK" } else { "{best}%" }
           </span>
