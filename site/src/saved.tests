@@ -167,3 +167,16 @@ test "erasing starts every quality's level again" {
   tab.click("Train your eye")
   expect tab.texts(css(".qualities small")) == ["Level 2 of 8", "Level 2 of 8", "Level 2 of 8"]
 }
+
+test "in a tab that slept while the level rose, a miss is told and makes the difference grow" {
+  tab = open_tab("/")
+  tab.click("Train your eye")
+  tab.hide()
+  tab.store(:local, "progress", `{"easing":{"level":7}}`, is_heard: false)
+  tab.show()
+  expect tab.texts(css(".eyebrow")) == ["Pair 1 of 10 · Level 7"]
+  answer(tab, is_right: false)
+  expect tab.texts(css(".outcome p")) == ["The difference grows."]
+  tab.click("Next pair")
+  expect tab.texts(css(".eyebrow")) == ["Pair 2 of 10 · Level 6"]
+}
