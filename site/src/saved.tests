@@ -1,5 +1,5 @@
 import random
-import test_tabs { BrowserTab, css, open_blank_tab, open_tab }
+import test_tabs { BrowserTab, css, open_blank_tab, open_tab, wait }
 import ./helpers { answer, hand_in }
 
 with test_tabs
@@ -179,4 +179,33 @@ test "in a tab that slept while the level rose, a miss is told and makes the dif
   expect tab.texts(css(".outcome p")) == ["The difference grows."]
   tab.click("Next pair")
   expect tab.texts(css(".eyebrow")) == ["Pair 2 of 10 · Level 6"]
+}
+
+test "whatever was saved while a tab was hidden, it shows that before it takes an answer" {
+  set_time_limit(120s)
+  tab = open_blank_tab()
+  tab.store(:local, "progress", `{"easing":{"level":4}}`)
+  tab.visit("/")
+  tab.click("Train your eye")
+  wait(1s)
+  tab.hide()
+
+  var eye = each(ModelEye { level: 1 }, ModelEye { level: 4, streak: 1 }, ModelEye { level: 8 })
+  easing = "\{\"level\":{eye.level},\"has_one_right\":{eye.streak == 1}}"
+  takes = `[{"shot":"The big drum","score":100,"faults":[]}]`
+  progress = "\{\"takes\":{takes},\"easing\":{easing}}"
+  tab.store(:local, "progress", progress, is_heard: each(true, false))
+  tab.show()
+  expect tab.texts(css(".eyebrow")) == ["Pair 1 of 10 · Level {eye.level}"]
+
+  // The new pair plays from its start, so neither clip has begun.
+  expect tab.count(css(".waiting")) == 2
+  is_right = each(true, false)
+  answer(tab, is_right)
+  expect tab.count(css(".outcome .success")) == (if is_right { 1 } else { 0 })
+  eye.answer(is_right)
+  tab.click("Next pair")
+  expect tab.texts(css(".eyebrow")) == ["Pair 2 of 10 · Level {eye.level}"]
+  tab.click("Logbook")
+  expect tab.texts(css("tbody tr")) == ["1 The big drum Passed 100%"]
 }
