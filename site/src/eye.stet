@@ -45,7 +45,12 @@ live saved_staircase = saved.so_far.staircase(@current.quality)
 task follow_saved_level {
   restart on @saved_staircase
 
-  if @saved_staircase != @current.staircase { @current = new_round(@current.quality) }
+  if @saved_staircase != @current.staircase { restart_round() }
+}
+
+fn restart_round() {
+  @current = new_round(@current.quality)
+  @film.rewind()
 }
 
 pub fn start_round(quality: Quality) {

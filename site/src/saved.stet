@@ -7,9 +7,17 @@ live slot = storage.slot("progress", Progress {})
 
 pub live so_far = @slot.value
 
+// A tab that's frozen isn't told what the others save.
+task catch_up_on_waking {
+  loop {
+    await Window.wait_for(["visibilitychange"])
+    @slot.read_again()
+  }
+}
+
 pub fn add_take(handed_in: Take) { @slot.change(it => it.add_take(handed_in)) }
 
-// This takes the answer and not the round's level, which is out of date in a tab that has slept.
+// This takes the answer and not the round's level, which another tab may just have changed.
 pub fn add_answer(quality: Quality, is_right: Bool) {
   @slot.change(it => it.add_answer(quality, is_right))
 }

@@ -209,3 +209,24 @@ test "whatever was saved while a tab was hidden, it shows that before it takes a
   tab.click("Logbook")
   expect tab.texts(css("tbody tr")) == ["1 The big drum Passed 100%"]
 }
+
+test "waking doesn't forget what couldn't be saved" {
+  tab = open_tab("/")
+  tab.click("Hand it in")
+  tab.set_storage_full(true)
+  for label in ["Next shot", "Hand it in", "Train your eye"] { tab.click(label) }
+  answer(tab, is_right: false)
+  tab.hide()
+  tab.show()
+  expect tab.texts(css(".outcome p")) == ["The difference grows."]
+  tab.click("Logbook")
+  expect tab.count(css("tbody tr")) == 2
+}
+
+test "an answer moves the newest saved level, even if the tab hasn't heard of it yet" {
+  tab = open_tab("/")
+  tab.click("Train your eye")
+  tab.store(:local, "progress", three_levels, is_heard: false)
+  answer(tab, is_right: false)
+  expect tab.texts(css(".qualities small")) == ["Level 2 of 8", "Level 5 of 8", "Level 7 of 8"]
+}
