@@ -1,4 +1,4 @@
-import test_tabs { css, open_tab }
+import test_tabs { css, open_blank_tab, open_tab }
 import ./helpers { answer, hand_in }
 
 with test_tabs
@@ -82,4 +82,14 @@ test "a chart with one slip in sixteen isn't passed anywhere, until that's put r
   tab.click("Logbook")
   expect tab.texts(css("h2, tbody tr"))[..2]
     == ["1 of 8 set shots passed", "2 Over the rooftops Passed 100%"]
+}
+
+test "erasing takes the round too when a miss has just brought it to the starting level" {
+  tab = open_blank_tab()
+  tab.store(:local, "progress", `{"easing":{"level":3}}`)
+  tab.visit("/")
+  tab.click("Train your eye")
+  answer(tab, is_right: false)
+  for label in ["Logbook", "Erase the logbook", "Erase", "Train for easing"] { tab.click(label) }
+  expect tab.texts(css(".eyebrow")) == ["Pair 1 of 10 · Level 2"]
 }
