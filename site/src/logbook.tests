@@ -93,3 +93,20 @@ test "erasing takes the round too when a miss has just brought it to the startin
   for label in ["Logbook", "Erase the logbook", "Erase", "Train for easing"] { tab.click(label) }
   expect tab.texts(css(".eyebrow")) == ["Pair 1 of 10 · Level 2"]
 }
+
+test "after erasing, training is as it is on a first visit, wherever the round stood" {
+  set_time_limit(120s)
+  tab = open_blank_tab()
+  tab.store(:local, "progress", "\{\"easing\":\{\"level\":{each(1..=3)}}}")
+  tab.visit("/")
+  tab.click("Train your eye")
+  for mark in each("o", "x", "oo", "oox").chars {
+    answer(tab, is_right: mark == 'o')
+    tab.click("Next pair")
+  }
+
+  for label in ["Logbook", "Erase the logbook", "Erase", "Train your eye"] { tab.click(label) }
+  newcomer = open_tab("/", browser: "another")
+  newcomer.click("Train your eye")
+  expect tab.screen() == newcomer.screen()
+}
