@@ -48,7 +48,7 @@ task follow_saved_level {
   if @saved_staircase != @current.staircase { restart_round() }
 }
 
-fn restart_round() {
+pub fn restart_round() {
   @current = new_round(@current.quality)
   @film.rewind()
 }

@@ -44,6 +44,7 @@ action erase() {
     is_destructive: true,
   ) {
     saved.erase()
+    eye.restart_round()
   }
 }
 
