@@ -57,3 +57,12 @@ test "an edge's drag doesn't carry over to another shot" {
   tab.pointer_up()
   expect holds(tab) == [4, 5, 5, 5, 5]
 }
+
+test "an arrow key still moves an edge after the window is widened" {
+  tab = open_tab("/")
+  tab.resize(360, 900)
+  tab.press_in("Frames before drawing B", "left")
+  tab.resize(1600, 900)
+  tab.press("left")
+  expect holds(tab) == [4, 5, 5, 3, 7]
+}
