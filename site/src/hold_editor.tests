@@ -66,3 +66,28 @@ test "an arrow key still moves an edge after the window is widened" {
   tab.press("left")
   expect holds(tab) == [4, 5, 5, 3, 7]
 }
+
+test "a key moves an edge by one frame and a drag by its length, whatever the width was before" {
+  set_time_limit(120s)
+  tab = open_tab("/")
+  widths = [360, 1600, 700, 1280, 360]
+  tab.focus("Frames before drawing 1")
+  for width in widths {
+    tab.resize(width, 1200)
+    tab.press("right")
+    expect holds(tab) == [5, 4, 5, 5, 5]
+    tab.press("left")
+  }
+
+  for width in widths {
+    tab.resize(width, 1200)
+    frame = tab.bounding_box(css("#strip")).width / 24.0
+    tab.point_at(css("#strip"), 4.0 * frame, 14.0)
+    tab.pointer_down()
+    tab.point_at(css("#strip"), 7.0 * frame, 14.0)
+    tab.pointer_up()
+    expect holds(tab) == [7, 2, 5, 5, 5]
+    for _ in 0..3 { tab.press_in("Frames before drawing 1", "left") }
+    expect holds(tab) == [4, 5, 5, 5, 5]
+  }
+}
