@@ -56,13 +56,14 @@ view Edge(drawing: Int, frame: Int) {
   var frame_pixels = 30.0
   var grabbed_frame = 0
 
+  // Only a pointer needs this. A key's step is `frame_pixels`, so it comes to one frame whatever
+  // that is, as long as it doesn't change during the press.
   fn measure() {
     strip = page.rect("#strip") else return
     @frame_pixels = strip.width / F64(@frames)
   }
 
   fn pick_up() {
-    measure()
     desk.finish_drag()
     @grabbed_frame = frame
   }
@@ -80,7 +81,7 @@ view Edge(drawing: Int, frame: Int) {
     least={drawing}
     most={@frames - (desk.chart.drawings() - drawing)}
     step={@frame_pixels.round().to_int_clamped(1, 1000)}
-    on.focus={measure()}
+    on.pointerdown={measure()}
     on.grab={pick_up()}
     on.move={follow(value)}
     on.release={desk.finish_drag()}
