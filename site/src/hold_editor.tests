@@ -91,3 +91,16 @@ test "a key moves an edge by one frame and a drag by its length, whatever the wi
     expect holds(tab) == [4, 5, 5, 5, 5]
   }
 }
+
+test "a second finger's drag of an edge isn't lost when the first finger moves" {
+  tab = open_tab("/")
+  frame = tab.bounding_box(css("#strip")).width / 24.0
+  tab.finger_down(css("#strip"), 4.0 * frame, 14.0)
+  tab.finger_move(css("#strip"), 2.0 * frame, 14.0)
+  tab.finger_down(css("#strip"), 19.0 * frame, 14.0, finger: 2)
+  tab.finger_move(css("#strip"), 22.0 * frame, 14.0, finger: 2)
+  tab.finger_move(css("#strip"), 2.2 * frame, 14.0)
+  tab.finger_up(finger: 2)
+  tab.finger_up()
+  expect holds(tab) == [2, 7, 5, 8, 2]
+}
