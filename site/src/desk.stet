@@ -14,6 +14,9 @@ pub table Showing | label: Str {
   both            | "Both"
 }
 
+// Something on the chart that can be dragged.
+pub type Mark = tick(drawing: Int) | edge(drawing: Int)
+
 var attempts = reel.map(shot => Attempt(shot)) + [new_surprise()]
 var history = History<Attempt>.new()
 pub var shot_index = 0
@@ -21,6 +24,9 @@ pub var shot_index = 0
 // A drag is only laid over the attempt until it's dropped. So neighbors that it has pushed aside
 // spring back, and it's a single step to undo.
 var dragged: Change? = none
+
+// There's one drag at a time, so only the mark that was picked up last can be moved or dropped.
+var last_picked_up: Mark? = none
 
 pub var is_playing = not Window.matches_media("(prefers-reduced-motion: reduce)")
 pub var speed = Speed.full
@@ -80,11 +86,26 @@ fn with_drag(take attempt: Attempt) -> Attempt {
   attempt
 }
 
-pub fn drag(change: Change) { @dragged = change }
+pub fn pick_up(mark: Mark) {
+  finish_drag()
+  @last_picked_up = mark
+}
+
+pub fn drag(mark: Mark, place: Int) {
+  if @last_picked_up != mark { return }
+  @dragged = match mark {
+    :tick(drawing) => :move_tick(drawing, place)
+    :edge(drawing) => :move_edge(drawing, place)
+  }
+}
+
+pub fn drop(mark: Mark) {
+  if @last_picked_up == mark { finish_drag() }
+}
 
 pub fn cancel_drag() { @dragged = none }
 
-pub fn finish_drag() {
+fn finish_drag() {
   if @dragged is some(change) { make(change) }
 }
 

@@ -64,13 +64,13 @@ view Edge(drawing: Int, frame: Int) {
   }
 
   fn pick_up() {
-    desk.finish_drag()
+    desk.pick_up(:edge(drawing))
     @grabbed_frame = frame
   }
 
   fn follow(pixels: Int) {
     moved = (F64(pixels) / @frame_pixels).round().to_int_clamped(-@frames, @frames)
-    desk.drag(:move_edge(drawing, @grabbed_frame + moved))
+    desk.drag(:edge(drawing), @grabbed_frame + moved)
   }
 
   <Divider
@@ -84,7 +84,7 @@ view Edge(drawing: Int, frame: Int) {
     on.pointerdown={measure()}
     on.grab={pick_up()}
     on.move={follow(value)}
-    on.release={desk.finish_drag()}
+    on.release={desk.drop(:edge(drawing))}
   />
 }
 

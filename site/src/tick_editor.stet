@@ -7,7 +7,7 @@ import ./figures { TickLine }
 
 pub view TickEditor() {
   // A handle that was removed in the middle of a drag never heard the drag end.
-  task forget_old_drag { let_go(is_kept: false) }
+  task forget_old_drag { call_off() }
 
   <section class="editor" aria-label="Spacing">
     <header>
@@ -52,7 +52,7 @@ var grab: Grab? = none
 view Handle(drawing: Int, tick: Int) {
   fn pick_up(event: PointerEvent) {
     if event.button != 0 { return }
-    desk.finish_drag()
+    desk.pick_up(:tick(drawing))
     @grab = Grab { pointer: event.id, client_x: event.client_x, tick }
   }
 
@@ -61,7 +61,13 @@ view Handle(drawing: Int, tick: Int) {
     if held.pointer != event.id { return }
     track = page.rect("#tick-track") else return
     moved = (100.0 * (event.client_x - held.client_x) / track.width).round()
-    desk.drag(:move_tick(drawing, held.tick + moved.to_int_clamped(-100, 100) * percent))
+    desk.drag(:tick(drawing), held.tick + moved.to_int_clamped(-100, 100) * percent)
+  }
+
+  fn let_go(event: PointerEvent) {
+    if @grab?.pointer != event.id { return }
+    @grab = none
+    desk.drop(:tick(drawing))
   }
 
   fn nudge(event: KeyEvent) {
@@ -90,15 +96,15 @@ view Handle(drawing: Int, tick: Int) {
     aria-valuetext="{tick / percent}% of the way to B"
     on.pointerdown={pick_up(event)}
     on.pointermove={follow(event)}
-    on.pointerup={if @grab?.pointer == event.id { let_go(is_kept: true) }}
-    on.pointercancel={let_go(is_kept: false)}
-    on.keydown={if event.key == "Escape" { let_go(is_kept: false) } else { nudge(event) }}
+    on.pointerup={let_go(event)}
+    on.pointercancel={call_off()}
+    on.keydown={if event.key == "Escape" { call_off() } else { nudge(event) }}
   >
     <b>"{drawing}"</b>
   </div>
 }
 
-fn let_go(is_kept: Bool) {
+fn call_off() {
   @grab = none
-  if is_kept { desk.finish_drag() } else { desk.cancel_drag() }
+  desk.cancel_drag()
 }
