@@ -1,5 +1,5 @@
 // An apprentice's chart for a shot, and every change that they can make to it.
-import ./chart { Chart, travel }
+import ./chart { Chart, hold, percent, travel }
 import ./checker { Verdict, check_chart }
 import ./shots { Shot }
 
@@ -30,6 +30,26 @@ pub fn Attempt.apply(edit self, change: Change) {
 
   // The original's chart is on show after a hand-in, so the apprentice's is locked.
   claim if old @is_handed_in { self == old self }
+
+  // Until then, every change that has room is made, and leaves the other half of the chart alone.
+  spec was = old @chart
+  spec last = was.drawings() - 1
+  claim old @is_handed_in or match change {
+    :move_tick(drawing, distance) => @chart.edges == was.edges
+      and if 0 < drawing < last
+          and drawing * percent <= distance <= travel - (last - drawing) * percent {
+            @chart.ticks[drawing] == distance
+          }
+    :move_edge(drawing, frame) => @chart.ticks == was.ticks
+      and if 0 < drawing <= last and drawing <= frame < was.frames() - (last - drawing) {
+        @chart.edges[drawing] == frame
+      }
+    :lengthen(drawing) => @chart.ticks == was.ticks
+      and hold(@chart, drawing) == min(hold(was, drawing) + 1, was.frames() - last)
+    :shorten(drawing) =>
+      @chart.ticks == was.ticks and hold(@chart, drawing) == max(hold(was, drawing) - 1, 1)
+    :start_over => self == Attempt(@shot)
+  }
 
   if @is_handed_in { return }
   match change {
@@ -64,6 +84,7 @@ pub fn Attempt.take_back(edit self) {
 pub fn Attempt.verdict(self) -> Verdict? {
   // Nobody gets the checker's notes while they can still change the chart.
   claim (result is none) == not @is_handed_in
+  claim if @is_handed_in { result == check_chart(@chart, @shot.original) }
 
   if @is_handed_in { check_chart(@chart, @shot.original) } else { none }
 }

@@ -27,6 +27,7 @@ pub fn check_chart(mine: Chart, original: Chart) -> Verdict {
     (mine.ticks[i] - original.ticks[i]).abs() <= 50
   }
 
+  claim result.drawings == original.drawings()
   claim result.finds(:holds) == (mine.holds() != original.holds())
   claim result.passes() == (is_spaced_right and mine.holds() == original.holds())
   claim result.stray_ticks.size
