@@ -6,6 +6,20 @@ A drill for apprentice animators, named after the job of drawing the frames betw
     stet release        # writes the site to site/dist
     sh .ci/run          # proves and tests it
 
+## Questions for the owner
+
+The brief doesn't settle these. Each says what the page does today, and then the alternative.
+
+1. **Should the charts on the desk outlast a reload?** A reload loses them without warning, along with the surprise shot and the round. Opening another shot also ends Undo, even of "Start over". The charts could be saved beside the logbook.
+2. **Should a copied chart count as a pass?** A hand-in shows the original's figures, and typing them in after "Revise it" earns the same "OK". The logbook could mark first-time passes.
+3. **Should a pass need the right shape?** Only each tick's place is judged. On "The softest beat", steps of 33, 36, 6, 20, 1 and 4 pass, and are told that they slow down "just as it should". Each step could have a tolerance too.
+4. **Is a half-reversed chart "reversed"?** "Come on in" is slow at both ends. Ticks at 50, 75, 87 and 94 get its ending right, and are told that they "go the opposite way". They could be called out of place. Easing pairs also train only speeding up against slowing down, and half the set shots do both.
+5. **Is a hold's difference a ratio?** Levels 4 and 5 both differ by two frames, and 6 to 8 by one, among longer and longer holds. The extra frames come out of key pose B's hold, which is a second clue. Counting plain frames would leave five levels.
+6. **Should skipping a pair count as a miss?** Changing quality and back, or reloading, deals a new pair and keeps the streak. The unanswered pair could be kept.
+7. **Should a damaged logbook be announced?** If it can't be read, the page starts empty and says nothing. The old text is kept under "progress.unread", even after erasing, and the page can't restore it. A saved score of 999 is shown as it is. It takes an edit by hand, or another version of the page, to cause either.
+8. **Are saves safe enough?** Two tabs that save within a few milliseconds may lose one change, and a browser that's killed may lose its last minute. A record for each take would protect the takes, but the saved logbooks would have to be converted.
+9. **Should "reduce motion" stop all playing until Play is pressed?** It pauses only the first shot. Opening another, handing in, or going to eye training starts a motion.
+
 ## How to use it
 
 1. **Rebuild a shot.** Watch a ball or an arm move, drag a tick for each in-between, and share out the frames. There are eight set shots, and then endless surprise ones.
@@ -36,8 +50,8 @@ On the desk:
 
 - **The holds add up to the shot's exact frame count,** after any changes, and every drawing keeps at least one frame (`attempt.stet`).
 - **The key poses never move** from the two ends of the chart, and the in-betweens stay in order between them (`chart.stet`).
-- **A change that has room is made.** A tick or an edge goes where it's put, and a hold gets longer or shorter by exactly one frame (`chart.stet`).
-- **A hand-in checks your chart against the original, once,** and locks it until you revise it. There's no verdict while it can be changed (`attempt.stet`). Undo swaps in a whole earlier attempt, so that it keeps the lock is only tested.
+- **A change that has room is made.** A tick or an edge goes where it's put, and a hold gets longer or shorter by exactly one frame. Moving a tick changes no hold, and changing a hold moves no tick (`attempt.stet`).
+- **A hand-in checks your chart against the original, once,** and locks it until you revise it. That's the verdict while it's locked, and there's none while it can be changed (`attempt.stet`). Undo swaps in a whole earlier attempt, so that it keeps the lock is only tested.
 
 In the checker (`checker.stet`):
 
@@ -65,9 +79,10 @@ Apart from that last one, the proofs stop at the files of rules. They don't cove
 
 - That an untouched chart is called too even on every shot. That's tried on all the set shots, and on 5,000 surprise ones.
 - That each button, drag and key asks for the change that you meant, which drawing gives up or gains the frame, and that Undo works.
+- That leaving a shot loses no chart, and that each mark in the list of shots is that shot's own.
 - All that the page shows, including the playback, the charts, the notes and the scores. Pairs in each quality are watched frame by frame, answered, and compared with the charts below them.
 - That a failed take's row in the logbook has the same names as its notes, and the logbook's totals.
-- That a round is started from its quality's saved level, and that each answer is saved. Two tabs are compared with a plain model of the levels. If two tabs save within a few milliseconds, the browser may lose one change.
+- That a round is started from its quality's saved level, and that each answer is saved. Two tabs are compared with a plain model of the levels, and so is a tab that was hidden while another saved. That erasing starts the round again.
 - The surprise shots, and that each set shot has a title of its own.
 - That the rules don't panic, since the proofs are about calls that return. Every pair is made, and the checker is tried on extreme charts.
 
@@ -82,7 +97,9 @@ Apart from that last one, the proofs stop at the files of rules. They don't cove
 - A key pose's place is fixed, but its hold can be changed, and counts toward the frames.
 - A hold can't differ by less than a frame. So its difference is measured against the usual hold, and goes from 8 frames among twos to 5 frames among fours.
 - The original's chart and the overlay show only while yours is handed in and locked. You can revise it, and each hand-in is logged.
-- Scores and levels are saved in the browser. A right answer counts toward two in a row across rounds and visits. An answer moves the latest saved level, and a round starts again when it finds that another tab has changed that. The charts on the desk last until a reload.
+- Scores and levels are saved in the browser. A right answer counts toward two in a row across rounds and visits. An answer moves the latest saved level. A round starts again if another tab changes that, which a sleeping tab finds out as it wakes.
+- The charts on the desk last until a reload. A surprise shot is replaced only when you press "Next shot" on it. Its score goes in the logbook, and only the set shots are marked with a best score.
+- One tick or edge is dragged at a time. A second finger takes over, and what the first has done is kept.
 
 ## The code
 
