@@ -13,7 +13,7 @@ The brief doesn't settle these. Each says what the page does today, and then the
 1. **Should the charts on the desk outlast a reload?** A reload loses them without warning, along with the surprise shot and the round. Opening another shot also ends Undo, even of "Start over". The charts could be saved beside the logbook.
 2. **Should a copied chart count as a pass?** A hand-in shows the original's figures, and typing them in after "Revise it" earns the same "OK". The logbook could mark first-time passes.
 3. **Should a pass need the right shape?** Only each tick's place is judged. On "The softest beat", steps of 33, 36, 6, 20, 1 and 4 pass, and are told that they slow down "just as it should". Each step could have a tolerance too.
-4. **Is a half-reversed chart "reversed"?** "Come on in" is slow at both ends. Ticks at 50, 75, 87 and 94 get its ending right, and are told that they "go the opposite way". They could be called out of place. Easing pairs also train only speeding up against slowing down, and half the set shots do both.
+4. **Is a half-reversed chart "reversed"?** "Come on in" is slow at both ends. Ticks at 50, 75, 87 and 94 end slowly too, and are told that they "go the opposite way". They could be called out of place. Easing pairs also train only speeding up against slowing down, and half the set shots do both.
 5. **Is a hold's difference a ratio?** Levels 4 and 5 both differ by two frames, and 6 to 8 by one, among longer and longer holds. The extra frames come out of key pose B's hold, which is a second clue. Counting plain frames would leave five levels.
 6. **Should skipping a pair count as a miss?** Changing quality and back, or reloading, deals a new pair and keeps the streak. The unanswered pair could be kept.
 7. **Should a damaged logbook be announced?** If it can't be read, the page starts empty and says nothing. The old text is kept under "progress.unread", even after erasing, and the page can't restore it. A saved score of 999 is shown as it is. It takes an edit by hand, or another version of the page, to cause either.
