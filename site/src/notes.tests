@@ -78,6 +78,21 @@ test "jerky steps aren't too even, though their ticks are near the even places" 
   expect tab.texts(css(".score, .remark b")) == ["58%", "Ticks out of place."]
 }
 
+test "a chart whose ticks are all near enough is sent back if its steps jerk" {
+  tab = open_tab("/")
+  tab.click("Shot 6: The softest beat")
+  hand_in(tab, [33, 69, 75, 95, 96], [7, 1, 2, 2, 3, 4])
+  expect tab.texts(css(".stamp, .score, .tally, .remark")) == [
+    "Retake",
+    "91%",
+    "4 of 5 ticks in place · 7 of 7 holds right",
+    "Ticks out of place. Your steps jerk at tick 3, from 6% to 20%.",
+  ]
+  expect offers(tab) == []
+  tab.click("Logbook")
+  expect tab.texts(css("tbody tr")) == ["1 The softest beat Ticks out of place 91%"]
+}
+
 // The unevenness of "Come on in" is 48. These charts have 36 and 34.
 test "exactly three quarters of the original's unevenness isn't too even, but less is" {
   tab = open_tab("/")
