@@ -27,9 +27,11 @@ pub fn check_chart(mine: Chart, original: Chart) -> Verdict {
     (mine.ticks[i] - original.ticks[i]).abs() <= 50
   }
 
+  spec is_smooth = every i in 1..mine.drawings() - 1 { not jerks(mine, original, i) }
+
   claim result.drawings == original.drawings()
   claim result.finds(:holds) == (mine.holds() != original.holds())
-  claim result.passes() == (is_spaced_right and mine.holds() == original.holds())
+  claim result.passes() == (is_spaced_right and is_smooth and mine.holds() == original.holds())
   claim result.stray_ticks.size
     == range_list(0, mine.drawings()).count(i => (mine.ticks[i] - original.ticks[i]).abs() > 50)
   claim result.wrong_holds.size
@@ -83,6 +85,16 @@ fn slips(mine: [Int], original: [Int], allowed: Int) -> List<Slip> {
   }
 
   found
+}
+
+// How much longer the step after a tick is than the step before it.
+spec fn step_change(chart: Chart, drawing: Int) -> Int {
+  chart.ticks[drawing + 1] - 2 * chart.ticks[drawing] + chart.ticks[drawing - 1]
+}
+
+spec fn jerks(mine: Chart, original: Chart, drawing: Int) -> Bool {
+  (step_change(mine, drawing) > 50 and not (step_change(original, drawing) > 0))
+    or (step_change(mine, drawing) < -50 and not (step_change(original, drawing) < 0))
 }
 
 // A chart's easing is how far each tick is from where even spacing would put it. This is the dot
