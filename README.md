@@ -12,7 +12,6 @@ The brief doesn't settle these. Each says what the page does today, and then the
 
 1. **Should the charts on the desk outlast a reload?** A reload loses them without warning, along with the surprise shot and the round. Opening another shot also ends Undo, even of "Start over". The charts could be saved beside the logbook.
 2. **Should a copied chart count as a pass?** A hand-in shows the original's figures, and typing them in after "Revise it" earns the same "OK". The logbook could mark first-time passes.
-3. **Should a pass need the right shape?** Only each tick's place is judged. On "The softest beat", steps of 33, 36, 6, 20, 1 and 4 pass, and are told that they slow down "just as it should". Each step could have a tolerance too.
 4. **Is a half-reversed chart "reversed"?** "Come on in" is slow at both ends. Ticks at 50, 75, 87 and 94 end slowly too, and are told that they "go the opposite way". They could be called out of place. Easing pairs also train only speeding up against slowing down, and half the set shots do both.
 5. **Is a hold's difference a ratio?** Levels 4 and 5 both differ by two frames, and 6 to 8 by one, among longer and longer holds. The extra frames come out of key pose B's hold, which is a second clue. Counting plain frames would leave five levels.
 6. **Should skipping a pair count as a miss?** Changing quality and back, or reloading, deals a new pair and keeps the streak. The unanswered pair could be kept.
@@ -28,7 +27,7 @@ The brief doesn't settle these. Each says what the page does today, and then the
 
 The logbook lists your takes. The Help button has a primer on charts, and the keyboard's shortcuts.
 
-## How the checker names stray ticks
+## How the checker judges the ticks
 
 A tick is *stray* if it's more than 5% from the original's. A *step* is the distance from one drawing to the next, key poses included. A chart's *unevenness* is the sum of how far each step is from an exactly even step, with no rounding. Steps of 45, 30, 17 and 8 give 20 + 5 + 8 + 17 = 50.
 
@@ -37,6 +36,8 @@ A tick's *pull* is how far it is past its even place, so ticks at 45, 75 and 92 
 - Easing is **reversed** if some tick is stray, and the ticks are pulled from even spacing the opposite way to the original's, at least a quarter as strongly. To measure that, multiply each pull by the original's and add them up. The sum has to be negative, and at least a quarter the size of the one that the original itself gets.
 - Spacing is **too even** just when some tick is stray, the easing isn't reversed, and the chart's unevenness is less than three quarters of the original's. Exactly three quarters isn't too even.
 - Stray ticks that are neither reversed nor too even are listed under **Ticks out of place,** and have no pairs of their own.
+
+A tick *jerks* if the step after it is more than 5 percentage points longer than the step before, where the original's isn't longer, or more than 5 shorter, where the original's isn't shorter. If no tick is stray, the worst jerk counts as one tick out of place, in the tally, the score and the logbook. That's the largest change, and the earliest on a tie. A chart with a stray tick isn't checked for jerks.
 
 The notes, the offer of pairs and new logbook entries all follow this, on set and surprise shots. A take that's already logged keeps the names that it was given.
 
@@ -55,7 +56,8 @@ On the desk:
 
 In the checker (`checker.stet`):
 
-- **A chart passes just when every tick is within 5% and every hold is exact.** "Wrong holds" is found just when a hold differs, and ticks that are all in place are never called reversed or too even. The stray ticks and the wrong holds are counted exactly.
+- **A chart passes just when every tick is within 5%, no tick jerks, and every hold is exact.** "Wrong holds" is found just when a hold differs, and ticks that are all within 5% are never called reversed or too even. The stray ticks and the wrong holds are counted exactly.
+- **A jerk is found just when the rule above says so.** It's the worst one, and it costs exactly one tick. A chart with the right holds and every tick within 1% always passes.
 - **Easing is called reversed just when the rule above says so.** A chart with no tick on the wrong side of its even place is never reversed. If the original eases at all, a stray chart with every tick on the wrong side, at least a quarter as far out, always is.
 - **Spacing is called too even just when the rule above says so.** A chart whose steps are at least as uneven as the original's is never called too even.
 - **Only a pass scores 100,** and every pass does. The rest score from 0 to 99, and their exact figure is only tested.

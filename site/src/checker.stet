@@ -6,12 +6,20 @@ import ./quality { Quality }
 // A tick is in place if it's no further than this from the original's.
 pub const tolerance = 5 * percent
 
+// A step may be this much longer or shorter than the last, even where the original's isn't.
+pub const jerk_tolerance = 5 * percent
+
 // A drawing whose tick, or whose hold, isn't the original's.
 pub data Slip { key drawing: Int, mine: Int, original: Int }
 
+// A tick that jerks, and the steps on either side of it.
+pub data Jerk { drawing: Int, before: Int, after: Int }
+
+// `jerk` is the worst one, and is looked for only if no tick is stray.
 pub type Verdict {
   pub readonly drawings: Int,
   pub readonly stray_ticks: List<Slip>,
+  pub readonly jerk: Jerk?,
   pub readonly wrong_holds: List<Slip>,
   is_reversed: Bool,
   is_too_even: Bool,
@@ -20,6 +28,7 @@ pub type Verdict {
   claim @stray_ticks.size <= @drawings - 2 and @wrong_holds.size <= @drawings
   claim if @is_reversed or @is_too_even { not @stray_ticks.is_empty() }
   claim not (@is_reversed and @is_too_even)
+  claim if @jerk is not none { @stray_ticks.is_empty() and @drawings > 2 }
 
 pub fn check_chart(mine: Chart, original: Chart) -> Verdict {
   require mine.fits(original)
@@ -37,6 +46,14 @@ pub fn check_chart(mine: Chart, original: Chart) -> Verdict {
   claim result.wrong_holds.size
     == range_list(0, mine.drawings()).count(i => mine.holds()[i] != original.holds()[i])
 
+  // If no tick is stray, the worst jerk counts as one tick out of place.
+  claim (result.jerk is not none) == (is_spaced_right and not is_smooth)
+  claim if result.jerk is some(jerk) { is_worst_jerk(jerk, mine, original, mine.drawings() - 1) }
+  claim result.ticks_in_place()
+    == mine.drawings()
+      - 2
+      - (if is_spaced_right and not is_smooth { 1 } else { result.stray_ticks.size })
+
   // Nobody whose ticks are all in place is told that they're reversed or too even.
   claim if is_spaced_right { not result.finds(:easing) and not result.finds(:spacing) }
 
@@ -50,7 +67,7 @@ pub fn check_chart(mine: Chart, original: Chart) -> Verdict {
       and 4 * unevenness(mine) < 3 * unevenness(original))
 
   claim result.has_ticks_out_of_place()
-    == not (is_spaced_right or result.finds(:easing) or result.finds(:spacing))
+    == not ((is_spaced_right and is_smooth) or result.finds(:easing) or result.finds(:spacing))
 
   // Nobody whose steps are as uneven as the original's is told that they're too alike.
   claim if unevenness(mine) >= unevenness(original) { not result.finds(:spacing) }
@@ -66,6 +83,7 @@ pub fn check_chart(mine: Chart, original: Chart) -> Verdict {
   Verdict {
     drawings: mine.drawings(),
     stray_ticks,
+    jerk: if is_off { none } else { worst_jerk(mine, original) },
     wrong_holds: slips(mine.holds(), original.holds(), 0),
     is_reversed,
     is_too_even: is_off and not is_reversed and is_much_evener(mine, original),
@@ -87,6 +105,34 @@ fn slips(mine: [Int], original: [Int], allowed: Int) -> List<Slip> {
   found
 }
 
+fn worst_jerk(mine: Chart, original: Chart) -> Jerk? {
+  require mine.fits(original)
+  claim match result {
+    none => every i in 1..mine.drawings() - 1 { not jerks(mine, original, i) }
+    some(jerk) => is_worst_jerk(jerk, mine, original, mine.drawings() - 1)
+  }
+
+  (steps, original_steps) = (marks.gaps(mine.ticks), marks.gaps(original.ticks))
+  var worst: Jerk? = none, largest = jerk_tolerance
+  for drawing in 1..steps.size {
+    invariant match worst {
+      none => largest == 50 and every i in 1..drawing { not jerks(mine, original, i) }
+      some(jerk) =>
+        largest == (jerk.after - jerk.before).abs() and is_worst_jerk(jerk, mine, original, drawing)
+    }
+
+    (before, after) = (steps[drawing - 1], steps[drawing])
+    wanted = original_steps[drawing] - original_steps[drawing - 1]
+    follows_original = if after > before { wanted > 0 } else { wanted < 0 }
+    if not follows_original and (after - before).abs() > largest {
+      largest = (after - before).abs()
+      worst = Jerk { drawing, before, after }
+    }
+  }
+
+  worst
+}
+
 // How much longer the step after a tick is than the step before it.
 spec fn step_change(chart: Chart, drawing: Int) -> Int {
   chart.ticks[drawing + 1] - 2 * chart.ticks[drawing] + chart.ticks[drawing - 1]
@@ -95,6 +141,29 @@ spec fn step_change(chart: Chart, drawing: Int) -> Int {
 spec fn jerks(mine: Chart, original: Chart, drawing: Int) -> Bool {
   (step_change(mine, drawing) > 50 and not (step_change(original, drawing) > 0))
     or (step_change(mine, drawing) < -50 and not (step_change(original, drawing) < 0))
+}
+
+// Whether it's the largest of the jerks before drawing `end`, and the earliest on a tie.
+spec fn is_worst_jerk(jerk: Jerk, mine: Chart, original: Chart, end: Int) -> Bool {
+  at = jerk.drawing
+  1 <= at < end
+    and jerks(mine, original, at)
+    and jerk.before == mine.ticks[at] - mine.ticks[at - 1]
+    and jerk.after == mine.ticks[at + 1] - mine.ticks[at]
+    and every i in 1..end {
+      if jerks(mine, original, i) {
+        step_change(mine, i).abs() < step_change(mine, at).abs()
+          or (step_change(mine, i).abs() == step_change(mine, at).abs() and i >= at)
+      }
+    }
+}
+
+// Nobody is sent back for a jerk that the original has too, or for being a percent out.
+pub proof fn close_copy_passes(mine: Chart, original: Chart) {
+  require mine.fits(original) and mine.holds() == original.holds()
+  require every i in 0..mine.drawings() { (mine.ticks[i] - original.ticks[i]).abs() <= percent }
+
+  claim check_chart(mine, original).passes()
 }
 
 // A chart's easing is how far each tick is from where even spacing would put it. This is the dot
@@ -194,16 +263,20 @@ pub fn Verdict.faults(self) -> List<Quality> {
   Quality.all.filter(quality => @finds(quality))
 }
 
-// Whether there are stray ticks that are neither reversed nor too even.
+// Whether there's a jerk, or there are stray ticks that are neither reversed nor too even.
 pub fn Verdict.has_ticks_out_of_place(self) -> Bool {
-  not @stray_ticks.is_empty() and not @is_reversed and not @is_too_even
+  @misplaced_ticks() > 0 and not @is_reversed and not @is_too_even
 }
 
-pub fn Verdict.passes(self) -> Bool { @stray_ticks.is_empty() and @wrong_holds.is_empty() }
+fn Verdict.misplaced_ticks(self) -> Int {
+  if @jerk is none { @stray_ticks.size } else { 1 }
+}
+
+pub fn Verdict.passes(self) -> Bool { @misplaced_ticks() == 0 and @wrong_holds.is_empty() }
 
 pub fn Verdict.in_betweens(self) -> Int { @drawings - 2 }
 
-pub fn Verdict.ticks_in_place(self) -> Int { @in_betweens() - @stray_ticks.size }
+pub fn Verdict.ticks_in_place(self) -> Int { @in_betweens() - @misplaced_ticks() }
 
 pub fn Verdict.holds_right(self) -> Int { @drawings - @wrong_holds.size }
 

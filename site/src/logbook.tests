@@ -77,7 +77,7 @@ test "a chart with one slip in sixteen isn't passed anywhere, until that's put r
 
   tab.click("Rebuild a shot")
   tab.click("Revise it")
-  hand_in(tab, [4, 12, 27, 55], [])
+  hand_in(tab, [4, 12, 29, 55, 76], [])
   expect tab.texts(css(".best, .stamp, .score")) == ["OK", "OK", "100%"]
   tab.click("Logbook")
   expect tab.texts(css("h2, tbody tr"))[..2]

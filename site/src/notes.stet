@@ -1,7 +1,7 @@
 // The panel beside the desk. It says what to do, and then what the checker made of it.
 import icons { Icon }
 import ./chart { percent }
-import ./checker { Verdict, tolerance }
+import ./checker { Verdict, jerk_tolerance, tolerance }
 import ./desk
 import ./eye
 import ./remarks { remarks_on }
@@ -25,7 +25,8 @@ view Instructions() {
   </ol>
   <button class="primary" on.click={desk.hand_in()}><Icon name={icons.stamp}/>"Hand it in"</button>
   <small class="muted">
-    "To pass, get every tick within {tolerance / percent}% and every hold exact."
+    "To pass, get every tick within {tolerance / percent}% and every hold exact, with no jerk. "
+    "A jerk is a step that grows or shrinks by more than {jerk_tolerance / percent}% where the original's doesn't."
   </small>
 }
 

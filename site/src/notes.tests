@@ -75,7 +75,10 @@ test "jerky steps aren't too even, though their ticks are near the even places" 
   tab = open_tab("/")
   tab.click("Shot 6: The softest beat")
   hand_in(tab, [1, 9, 74, 75, 76], [7, 1, 2, 2, 3, 4])
-  expect tab.texts(css(".score, .remark b")) == ["58%", "Ticks out of place."]
+  expect tab.texts(css(".score, .remark")) == [
+    "58%",
+    "Ticks out of place. Tick 1 is 37% too near A. Tick 2 is 55% too near A. Tick 3 is 6% too near A. Tick 4 is 15% too near A. Tick 5 is 20% too near A.",
+  ]
 }
 
 test "a chart whose ticks are all near enough is sent back if its steps jerk" {
@@ -91,6 +94,12 @@ test "a chart whose ticks are all near enough is sent back if its steps jerk" {
   expect offers(tab) == []
   tab.click("Logbook")
   expect tab.texts(css("tbody tr")) == ["1 The softest beat Ticks out of place 91%"]
+}
+
+test "the instructions give all three things that a pass needs" {
+  expect open_tab("/").texts(css("aside small")) == [
+    "To pass, get every tick within 5% and every hold exact, with no jerk. A jerk is a step that grows or shrinks by more than 5% where the original's doesn't.",
+  ]
 }
 
 // The unevenness of "Come on in" is 48. These charts have 36 and 34.

@@ -32,8 +32,7 @@ pub fn remarks_on(verdict: Verdict, shot: Shot) -> List<Remark> {
       detail: "{eased} Yours are too alike, which looks mechanical.",
     })
   } else if verdict.has_ticks_out_of_place() {
-    sentences = verdict.stray_ticks.map(describe_tick)
-    remarks.push(Remark { title: "Ticks out of place", detail: sentences.join(" ") })
+    remarks.push(Remark { title: "Ticks out of place", detail: describe_misplaced(verdict) })
   }
 
   if verdict.finds(:holds) {
@@ -44,6 +43,11 @@ pub fn remarks_on(verdict: Verdict, shot: Shot) -> List<Remark> {
   }
 
   remarks
+}
+
+fn describe_misplaced(verdict: Verdict) -> Text {
+  jerk = verdict.jerk else return verdict.stray_ticks.map(describe_tick).join(" ")
+  "Your steps jerk at tick {jerk.drawing}, from {jerk.before / percent}% to {jerk.after / percent}%."
 }
 
 fn describe_tick(slip: Slip) -> Text {

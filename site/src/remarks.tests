@@ -1,0 +1,42 @@
+import ./chart { Chart }
+import ./checker { check_chart }
+import ./shots { reel }
+
+fn set_shot(title: Str) -> Shot {
+  reel.first_where(shot => shot.title == title) else panic("no set shot has that title")
+}
+
+// The score, the ticks in place and the notes, for these ticks with the original's holds.
+fn marked(title: Str, ticks: [Int]) -> (Int, Int, List<Text>) {
+  shot = set_shot(title)
+  verdict = check_chart(Chart.written(ticks, shot.original.holds()), shot.original)
+  notes = remarks_on(verdict, shot).map(remark => "{remark.title}. {remark.detail}")
+  (verdict.score(), verdict.ticks_in_place(), notes)
+}
+
+test "a step may grow by five where the original's shrinks, but not by six" {
+  expect marked("The softest beat", [38, 64, 80, 87, 99]) == (100, 5, [])
+  expect marked("The softest beat", [38, 64, 81, 87, 99])
+    == (91, 4, ["Ticks out of place. Your steps jerk at tick 4, from 6% to 12%."])
+}
+
+test "where the original's steps are equal, a step can jerk either way" {
+  expect marked("Paper balloon", [27, 43, 53, 57, 73])
+    == (91, 4, ["Ticks out of place. Your steps jerk at tick 3, from 10% to 4%."])
+  expect marked("Paper balloon", [27, 43, 47, 57, 73])
+    == (91, 4, ["Ticks out of place. Your steps jerk at tick 3, from 4% to 10%."])
+}
+
+test "of several jerks only the largest counts, and the earliest on a tie" {
+  expect marked("Over the rooftops", [8, 10, 27, 50, 73, 90, 92])
+    == (93, 6, ["Ticks out of place. Your steps jerk at tick 1, from 8% to 2%."])
+  expect marked("Over the rooftops", [8, 10, 27, 50, 73, 90, 91])
+    == (93, 6, ["Ticks out of place. Your steps jerk at tick 7, from 1% to 9%."])
+}
+
+test "a jerk and wrong holds are both named, and both count" {
+  shot = set_shot("The softest beat")
+  verdict = check_chart(Chart.written([33, 69, 75, 95, 96], [6, 2, 2, 2, 3, 4, 11]), shot.original)
+  expect remarks_on(verdict, shot).map(it => it.title) == ["Ticks out of place", "Wrong holds"]
+  expect verdict.score() == 75 and verdict.faults() == [:holds]
+}
