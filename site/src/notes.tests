@@ -41,6 +41,17 @@ test "a chart that's back to front has reversed easing" {
     == ["62%", "0 of 3 ticks in place · 5 of 5 holds right", "Reversed easing."]
 }
 
+test "a chart that's reversed only at its start is told which ticks go the opposite way" {
+  tab = open_tab("/")
+  tab.click("Shot 3: Come on in")
+  hand_in(tab, [50, 75, 87, 94], [6, 3, 3, 3, 3])
+  expect tab.texts(css(".score, .remark")) == [
+    "70%",
+    "Reversed easing. The original is slow at both ends and fast in the middle, so its ticks crowd toward both key poses. Only ticks 1 and 2 go the opposite way.",
+  ]
+  expect offers(tab) == ["easing"]
+}
+
 test "ticks that have the right shape but stray are named" {
   tab = open_tab("/")
   hand_in(tab, [55, 75, 85], [6, 3, 3, 3])
