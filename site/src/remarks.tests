@@ -1,6 +1,8 @@
+import random
 import ./chart { Chart }
 import ./checker { check_chart }
 import ./shots { reel }
+import ./surprise { surprise_shot }
 
 fn set_shot(title: Str) -> Shot {
   reel.first_where(shot => shot.title == title) else panic("no set shot has that title")
@@ -39,4 +41,36 @@ test "a jerk and wrong holds are both named, and both count" {
   verdict = check_chart(Chart.written([33, 69, 75, 95, 96], [6, 2, 2, 2, 3, 4, 11]), shot.original)
   expect remarks_on(verdict, shot).map(it => it.title) == ["Ticks out of place", "Wrong holds"]
   expect verdict.score() == 75 and verdict.faults() == [:holds]
+}
+
+// -1, 0 or 1, as a tick is short of its even place, exactly on it or past it.
+fn side(chart: Chart, drawing: Int) -> Int {
+  (chart.ticks[drawing] * (chart.drawings() - 1) - 1000 * drawing).clamp(-1, 1)
+}
+
+// The ticks that a note says go the opposite way. "Yours" is all that the original pulls.
+fn ticks_blamed(note: Str, pulled: [Int]) -> List<Int> {
+  if note.ends_with(". Yours go the opposite way.") { return pulled }
+  (_, some(rest)) = note.cut_text(". Only tick") else panic("the note blames no ticks")
+  blamed = rest.replace(",", "").split(' ').list().filter_map(word => word.to_int())
+  expect 0 < blamed.size < pulled.size
+  blamed
+}
+
+test "a note on reversed easing blames just the ticks that are pulled the other way" (seed: Int) {
+  var rng = random.new(seed)
+  for shot in reel + [surprise_shot(seed)] {
+    in_betweens = List.filled_by(shot.original.drawings() - 2, i => i + 1)
+    pulled = in_betweens.filter(i => side(shot.original, i) != 0)
+
+    // It starts from even ticks, so that some are left with no pull.
+    var mine = shot.original.evened()
+    for _ in 0..20 {
+      mine.move_tick(1 + rng.below(in_betweens.size), rng.below(101) * percent)
+      remark = remarks_on(check_chart(mine, shot.original), shot).first() else continue
+      if remark.title != "Reversed easing" { continue }
+      expect ticks_blamed(remark.detail, pulled)
+        == pulled.filter(i => side(mine, i) == -side(shot.original, i))
+    }
+  }
 }
