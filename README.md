@@ -12,7 +12,6 @@ The brief doesn't settle these. Each says what the page does today, and then the
 
 1. **Should the charts on the desk outlast a reload?** A reload loses them without warning, along with the surprise shot and the round. Opening another shot also ends Undo, even of "Start over". The charts could be saved beside the logbook.
 2. **Should a copied chart count as a pass?** A hand-in shows the original's figures, and typing them in after "Revise it" earns the same "OK". The logbook could mark first-time passes.
-4. **Is a half-reversed chart "reversed"?** "Come on in" is slow at both ends. Ticks at 50, 75, 87 and 94 end slowly too, and are told that they "go the opposite way". They could be called out of place. Easing pairs also train only speeding up against slowing down, and half the set shots do both.
 5. **Is a hold's difference a ratio?** Levels 4 and 5 both differ by two frames, and 6 to 8 by one, among longer and longer holds. The extra frames come out of key pose B's hold, which is a second clue. Counting plain frames would leave five levels.
 6. **Should skipping a pair count as a miss?** Changing quality and back, or reloading, deals a new pair and keeps the streak. The unanswered pair could be kept.
 7. **Should a damaged logbook be announced?** If it can't be read, the page starts empty and says nothing. The old text is kept under "progress.unread", even after erasing, and the page can't restore it. A saved score of 999 is shown as it is. It takes an edit by hand, or another version of the page, to cause either.
@@ -33,7 +32,7 @@ A tick is *stray* if it's more than 5% from the original's. A *step* is the dist
 
 A tick's *pull* is how far it is past its even place, so ticks at 45, 75 and 92 have pulls of 20, 25 and 17.
 
-- Easing is **reversed** if some tick is stray, and the ticks are pulled from even spacing the opposite way to the original's, at least a quarter as strongly. To measure that, multiply each pull by the original's and add them up. The sum has to be negative, and at least a quarter the size of the one that the original itself gets.
+- Easing is **reversed** if some tick is stray, and the ticks are pulled from even spacing the opposite way to the original's, at least a quarter as strongly. To measure that, multiply each pull by the original's and add them up. The sum has to be negative, and at least a quarter the size of the one that the original itself gets. The note says "Yours go the opposite way" only if every tick that has a pull in the original is pulled the other way. Otherwise it lists those that are.
 - Spacing is **too even** just when some tick is stray, the easing isn't reversed, and the chart's unevenness is less than three quarters of the original's. Exactly three quarters isn't too even.
 - Stray ticks that are neither reversed nor too even are listed under **Ticks out of place,** and have no pairs of their own.
 
@@ -58,7 +57,7 @@ In the checker (`checker.stet`):
 
 - **A chart passes just when every tick is within 5%, no tick jerks, and every hold is exact.** "Wrong holds" is found just when a hold differs, and ticks that are all within 5% are never called reversed or too even. The stray ticks and the wrong holds are counted exactly.
 - **A jerk is found just when the rule above says so.** It's the worst one, and it costs exactly one tick. A chart with the right holds and every tick within 1% always passes.
-- **Easing is called reversed just when the rule above says so.** A chart with no tick on the wrong side of its even place is never reversed. If the original eases at all, a stray chart with every tick on the wrong side, at least a quarter as far out, always is.
+- **Easing is called reversed just when the rule above says so.** A chart with no tick on the wrong side of its even place is never reversed. If the original eases at all, a stray chart with every tick on the wrong side, at least a quarter as far out, always is. The ticks that are pulled the other way are found exactly. Putting them into words is only tested.
 - **Spacing is called too even just when the rule above says so.** A chart whose steps are at least as uneven as the original's is never called too even.
 - **Only a pass scores 100,** and every pass does. The rest score from 0 to 99, and their exact figure is only tested.
 - **The notes have just the names that the checker found,** and a chart that fails gets at least one (`remarks.stet`). So does the list of qualities that pairs are offered for.

@@ -15,12 +15,15 @@ pub data Slip { key drawing: Int, mine: Int, original: Int }
 // A tick that jerks, and the steps on either side of it.
 pub data Jerk { drawing: Int, before: Int, after: Int }
 
-// `jerk` is the worst one, and is looked for only if no tick is stray.
+// `jerk` is the worst one, and is looked for only if no tick is stray. `opposed_ticks` are those
+// that are pulled the other way from the original's.
 pub type Verdict {
   pub readonly drawings: Int,
   pub readonly stray_ticks: List<Slip>,
   pub readonly jerk: Jerk?,
   pub readonly wrong_holds: List<Slip>,
+  pub readonly opposed_ticks: List<Int>,
+  pub readonly opposes_every_pull: Bool,
   is_reversed: Bool,
   is_too_even: Bool,
 }
@@ -61,6 +64,11 @@ pub fn check_chart(mine: Chart, original: Chart) -> Verdict {
   claim result.finds(:easing)
     == (not is_spaced_right and strength > 0 and 4 * pull_along(mine, original) <= -strength)
 
+  spec in_betweens = range_list(1, mine.drawings() - 1)
+  claim result.opposed_ticks == in_betweens.filter(i => is_opposed(mine, original, i))
+  claim result.opposes_every_pull
+    == every i in 1..mine.drawings() - 1 { pull(original, i) == 0 or is_opposed(mine, original, i) }
+
   claim result.finds(:spacing)
     == (not is_spaced_right
       and not result.finds(:easing)
@@ -85,6 +93,8 @@ pub fn check_chart(mine: Chart, original: Chart) -> Verdict {
     stray_ticks,
     jerk: if is_off { none } else { worst_jerk(mine, original) },
     wrong_holds: slips(mine.holds(), original.holds(), 0),
+    opposed_ticks: opposed_ticks(mine, original),
+    opposes_every_pull: opposes_every_pull(mine, original),
     is_reversed,
     is_too_even: is_off and not is_reversed and is_much_evener(mine, original),
   }
@@ -173,20 +183,58 @@ fn agreement(a: Chart, b: Chart) -> Int {
   require a.fits(b)
   claim result == pull_along(a, b)
 
-  steps = a.drawings() - 1
   var total = 0
-  for i in 1..steps {
+  for i in 1..a.drawings() - 1 {
     invariant total == range_list(1, i).sum(j => pull(a, j) * pull(b, j))
 
-    total += (a.ticks[i] * steps - i * travel) * (b.ticks[i] * steps - i * travel)
+    total += measure_pull(a, i) * measure_pull(b, i)
   }
 
   total
 }
 
+fn measure_pull(chart: Chart, drawing: Int) -> Int {
+  chart.ticks[drawing] * (chart.drawings() - 1) - drawing * travel
+}
+
+fn pulls_against(mine: Chart, original: Chart, drawing: Int) -> Bool {
+  (got, wanted) = (measure_pull(mine, drawing), measure_pull(original, drawing))
+  if wanted > 0 { got < 0 } else { wanted < 0 and got > 0 }
+}
+
+fn opposed_ticks(mine: Chart, original: Chart) -> List<Int> {
+  require mine.fits(original)
+  claim result == range_list(1, mine.drawings() - 1).filter(i => is_opposed(mine, original, i))
+  claim result.is_empty() == every i in 1..mine.drawings() - 1 { not is_opposed(mine, original, i) }
+
+  var found = List<Int>()
+  for drawing in 1..mine.drawings() - 1 {
+    if pulls_against(mine, original, drawing) { found.push(drawing) }
+  }
+
+  found
+}
+
+fn opposes_every_pull(mine: Chart, original: Chart) -> Bool {
+  require mine.fits(original)
+  claim result
+    == every i in 1..mine.drawings() - 1 { pull(original, i) == 0 or is_opposed(mine, original, i) }
+
+  for i in 1..mine.drawings() - 1 {
+    if measure_pull(original, i) != 0 and not pulls_against(mine, original, i) { return false }
+  }
+
+  true
+}
+
 // How far a tick is past its even place, multiplied by the number of steps.
 spec fn pull(chart: Chart, drawing: Int) -> Int {
   chart.ticks[drawing] * (chart.drawings() - 1) - drawing * travel
+}
+
+spec fn is_opposed(mine: Chart, original: Chart, drawing: Int) -> Bool {
+  (pull(mine, drawing) < 0 < pull(original, drawing))
+    or (pull(original, drawing) < 0 < pull(mine, drawing))
 }
 
 spec fn pull_along(mine: Chart, original: Chart) -> Int {
@@ -202,6 +250,18 @@ pub proof fn reversed_has_a_tick_on_the_wrong_side(mine: Chart, original: Chart)
   }
 
   claim not check_chart(mine, original).finds(:easing)
+}
+
+// So a note on reversed easing always has a tick to name.
+pub proof fn reversed_has_an_opposed_tick(mine: Chart, original: Chart) {
+  require mine.fits(original)
+
+  spec verdict = check_chart(mine, original)
+  claim if verdict.finds(:easing) { not verdict.opposed_ticks.is_empty() }
+
+  if every i in 1..mine.drawings() - 1 { not is_opposed(mine, original, i) } {
+    reversed_has_a_tick_on_the_wrong_side(mine, original)
+  }
 }
 
 // A stray chart is always caught if every tick is on the wrong side, at least a quarter as far out.

@@ -24,7 +24,7 @@ pub fn remarks_on(verdict: Verdict, shot: Shot) -> List<Remark> {
   if verdict.finds(:easing) {
     remarks.push(Remark {
       title: Quality.easing.mistake,
-      detail: "{eased} Yours go the opposite way.",
+      detail: "{eased} {describe_opposed(verdict)}",
     })
   } else if verdict.finds(:spacing) {
     remarks.push(Remark {
@@ -43,6 +43,15 @@ pub fn remarks_on(verdict: Verdict, shot: Shot) -> List<Remark> {
   }
 
   remarks
+}
+
+// Reversed easing always has at least one such tick.
+fn describe_opposed(verdict: Verdict) -> Text {
+  if verdict.opposes_every_pull { return "Yours go the opposite way." }
+  ticks = verdict.opposed_ticks.map(drawing => "{drawing}")
+  last = ticks.size - 1
+  if last == 0 { return "Only tick {ticks[0]} goes the opposite way." }
+  "Only ticks {ticks[..last].join(", ")} and {ticks[last]} go the opposite way."
 }
 
 fn describe_misplaced(verdict: Verdict) -> Text {

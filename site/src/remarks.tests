@@ -43,6 +43,22 @@ test "a jerk and wrong holds are both named, and both count" {
   expect verdict.score() == 75 and verdict.faults() == [:holds]
 }
 
+test "reversed easing lists its ticks, unless they're all that the original pulls" {
+  (title, ticks, score, ending) = each<(Text, List<Int>, Int, Text)>(
+    ("Come on in", [38, 40, 60, 80], 60, "Only tick 1 goes the opposite way."),
+    (
+      "Over the rooftops",
+      [30, 50, 66, 78, 87, 93, 97],
+      68,
+      "Only ticks 1, 2 and 3 go the opposite way.",
+    ),
+    ("Paper balloon", [6, 24, 55, 76, 94], 66, "Yours go the opposite way."),
+  )
+  (scored, _, notes) = marked(title, ticks)
+  expect scored == score and notes.size == 1
+  expect notes[0].starts_with("Reversed easing.") and notes[0].ends_with(". {ending}")
+}
+
 // -1, 0 or 1, as a tick is short of its even place, exactly on it or past it.
 fn side(chart: Chart, drawing: Int) -> Int {
   (chart.ticks[drawing] * (chart.drawings() - 1) - 1000 * drawing).clamp(-1, 1)
