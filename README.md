@@ -16,7 +16,6 @@ The brief doesn't settle these. Each says what the page does today, and then the
 6. **Should skipping a pair count as a miss?** Changing quality and back, or reloading, deals a new pair and keeps the streak. The unanswered pair could be kept.
 7. **Should a damaged logbook be announced?** If it can't be read, the page starts empty and says nothing. The old text is kept under "progress.unread", even after erasing, and the page can't restore it. A saved score of 999 is shown as it is. It takes an edit by hand, or another version of the page, to cause either.
 8. **Are saves safe enough?** Two tabs that save within a few milliseconds may lose one change, and a browser that's killed may lose its last minute. A record for each take would protect the takes, but the saved logbooks would have to be converted.
-9. **Should "reduce motion" stop all playing until Play is pressed?** It pauses only the first shot. Opening another, handing in, or going to eye training starts a motion.
 
 ## How to use it
 
@@ -25,6 +24,8 @@ The brief doesn't settle these. Each says what the page does today, and then the
 3. **Train your eye.** Each fault leads to a round of ten pairs that differ in only that quality, at one of eight levels.
 
 The logbook lists your takes. The Help button has a primer on charts, and the keyboard's shortcuts.
+
+With "reduce motion" set, a motion starts only by Play, or by a shortcut that Help lists as playing something. Anything else that would start one leaves it paused at its start. That includes the Original, Mine and Both buttons, and coming back to a screen that was left playing.
 
 ## How the checker judges the ticks
 
@@ -84,6 +85,7 @@ Apart from that last one, the proofs stop at the files of rules. They don't cove
 - All that the page shows, including the playback, the charts, the notes and the scores. Pairs in each quality are watched frame by frame, answered, and compared with the charts below them.
 - That a failed take's row in the logbook has the same names as its notes, and the logbook's totals.
 - That a round is started from its quality's saved level, and that each answer is saved. Two tabs are compared with a plain model of the levels, and so is a tab that was hidden while another saved. That erasing starts the round again.
+- That nothing starts a motion unasked with "reduce motion" set. Buttons and keys are pressed at random on every screen.
 - The surprise shots, and that each set shot has a title of its own.
 - That the rules don't panic, since the proofs are about calls that return. Every pair is made, and the checker is tried on extreme charts.
 

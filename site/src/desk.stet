@@ -28,7 +28,6 @@ var dragged: Change? = none
 // There's one drag at a time, so only the mark that was picked up last can be moved or dropped.
 var last_picked_up: Mark? = none
 
-pub var is_playing = not Window.matches_media("(prefers-reduced-motion: reduce)")
 pub var speed = Speed.full
 pub var showing = Showing.original
 pub var has_onion_skin = true
@@ -42,10 +41,10 @@ pub live is_handed_in = @current.is_handed_in
 pub live can_undo = @history.can_undo()
 pub live can_redo = @history.can_redo()
 
-live film =
-  projector.projector(@shot.original.frames(), @speed, @is_playing and navigation.screen == :desk)
+live film = projector.projector(@shot.original.frames(), @speed, navigation.screen == :desk)
 
 pub live frame = @film.frame
+pub live is_playing = @film.is_playing
 
 pub fn open_shot(index: Int) {
   cancel_drag()
@@ -77,7 +76,7 @@ pub fn retake() {
 
 // On a phone, the buttons that lead here are far below the stage.
 fn present() {
-  play_from_start(if @is_handed_in { :both } else { :original })
+  cue(if @is_handed_in { :both } else { :original })
   Window.scroll_into_view("stage")
 }
 
@@ -124,19 +123,22 @@ pub fn redo_change() {
   @history.redo(edit @attempts[@shot_index])
 }
 
+pub fn cue(chosen: Showing) {
+  @showing = chosen
+  @film.cue()
+}
+
 pub fn play_from_start(chosen: Showing) {
   @showing = chosen
-  @is_playing = true
-  @film.rewind()
+  @film.play_from_start()
 }
 
 // Pauses on the next frame or the one before, going round at the ends.
 pub fn step_frame(direction: Int) {
-  @is_playing = false
-  @film.go_to(if @frame < 0 { 0 } else { (@frame + direction).floor_mod(@chart.frames()) })
+  @film.pause_at(if @frame < 0 { 0 } else { (@frame + direction).floor_mod(@chart.frames()) })
 }
 
-pub fn toggle_playing() { @is_playing = not @is_playing }
+pub fn toggle_playing() { @film.toggle_playing() }
 
 pub fn toggle_onion_skin() { @has_onion_skin = not @has_onion_skin }
 

@@ -7,7 +7,6 @@ import ./saved
 import ./shots { Scene }
 
 pub var current = new_round(:easing)
-pub var is_playing = true
 
 pub live is_answered = @current.picked is not none
 live clip_frames = @current.pair().wanted.frames()
@@ -16,11 +15,9 @@ live clip_frames = @current.pair().wanted.frames()
 // they're answered they play together, for that very reason.
 live second_start = if @is_answered { 0 } else { @clip_frames + leader }
 
-live film = projector.projector(
-  @second_start + @clip_frames,
-  :full,
-  @is_playing and navigation.screen == :eye,
-)
+live film = projector.projector(@second_start + @clip_frames, :full, navigation.screen == :eye)
+
+pub live is_playing = @film.is_playing
 
 pub fn frame_of(clip: Clip) -> Int {
   if clip == :first { @film.frame } else { @film.frame - @second_start }
@@ -67,7 +64,7 @@ pub fn train(quality: Quality) {
 pub fn pick(clip: Clip) {
   if not @current.pick(clip) { return }
   saved.add_answer(@current.quality, @current.is_answered_right())
-  play_from_start()
+  @film.cue()
 }
 
 pub fn next_pair() {
@@ -75,15 +72,10 @@ pub fn next_pair() {
   present()
 }
 
-pub fn toggle_playing() { @is_playing = not @is_playing }
+pub fn toggle_playing() { @film.toggle_playing() }
 
 // On a phone, the buttons that lead here are below both clips.
 fn present() {
-  play_from_start()
+  @film.cue()
   Window.scroll_into_view("question")
-}
-
-fn play_from_start() {
-  @is_playing = true
-  @film.rewind()
 }

@@ -10,15 +10,47 @@ pub table Speed | label: Str   | rate: F64 {
   quarter       | "¼"          | 0.25
 }
 
-pub helper projector(frames: Int, speed: Speed, is_running: Bool) {
+fn prefers_less_motion() -> Bool { Window.matches_media("(prefers-reduced-motion: reduce)") }
+
+// For someone who prefers less motion, only `toggle_playing` and `play_from_start` start the film.
+// So those are for Play, and for the shortcuts that say that they play.
+pub helper projector(frames: Int, speed: Speed, is_on_screen: Bool) {
   pub var frame: Int = -leader
+  pub var is_playing = not prefers_less_motion()
 
-  pub fn rewind() { @frame = -leader }
+  pub fn toggle_playing() { @is_playing = not @is_playing }
 
-  pub fn go_to(wanted: Int) { @frame = wanted }
+  pub fn play_from_start() {
+    @frame = -leader
+    @is_playing = true
+  }
+
+  // Goes back to the start, and plays unless less motion is preferred.
+  pub fn cue() {
+    @is_playing = true
+    rewind()
+  }
+
+  // Like `cue`, but a film that's paused stays paused.
+  pub fn rewind() {
+    @frame = -leader
+    if prefers_less_motion() { @is_playing = false }
+  }
+
+  pub fn pause_at(wanted: Int) {
+    @frame = wanted
+    @is_playing = false
+  }
+
+  // A film that was left playing would start by itself when its screen came back.
+  task wait_to_be_asked {
+    run while is_on_screen
+
+    if @is_playing and prefers_less_motion() { rewind() }
+  }
 
   task roll {
-    run while is_running
+    run while @is_playing and is_on_screen
 
     // Starting a little way into a frame keeps the changes clear of a 60 Hz screen's refreshes,
     // where a rounding error would make equal holds look unequal.

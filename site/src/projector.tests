@@ -57,7 +57,7 @@ fn press_anything(tab: BrowserTab, edit rng: Rng) -> Text {
   labels = tab.texts(css(buttons)).filter(label => not label.is_blank())
   label = labels[rng.below(labels.size)]
   tab.click(css(buttons, text: label))
-  if tab.is_visible("Erase") { tab.click("Erase") }
+  if label == "Erase the logbook" { tab.click("Erase") }
   label
 }
 

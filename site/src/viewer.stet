@@ -72,11 +72,7 @@ view Playback() {
   <div class="segmented" role="group" aria-label="Show">
     for showing in Showing.all {
       if showing == :both and not desk.is_handed_in { continue }
-      <button
-        class="small"
-        aria-pressed={showing == desk.showing}
-        on.click={desk.play_from_start(showing)}
-      >
+      <button class="small" aria-pressed={showing == desk.showing} on.click={desk.cue(showing)}>
         <i class="swatch swatch-{showing.name}"></i>{showing.label}
       </button>
     }
