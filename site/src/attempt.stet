@@ -25,6 +25,12 @@ pub fn Attempt.new(shot: Shot) -> Attempt {
   Attempt { shot, chart: shot.original.evened() }
 }
 
+// Takes up an earlier attempt. Returns none if the chart isn't one for this shot.
+pub fn Attempt.resume(shot: Shot, chart: Chart, is_handed_in: Bool) -> Attempt? {
+  if not chart.fits(shot.original) { return none }
+  Attempt { shot, chart, is_handed_in }
+}
+
 pub fn Attempt.apply(edit self, change: Change) {
   claim @shot == old @shot and @is_handed_in == old @is_handed_in
 

@@ -1,5 +1,6 @@
 // A timing chart says how far each drawing has moved, and how many frames it holds. Drawing 0 is
 // key pose A, the last drawing is key pose B, and the rest are the in-betweens.
+import json { Json }
 import ./marks
 
 // The distance from key pose A to key pose B, and one hundredth of it.
@@ -12,6 +13,9 @@ pub type Chart { pub readonly ticks: List<Int>, pub readonly edges: List<Int> }
   // The key poses are at the two ends, and the in-betweens are in order between them.
   claim marks.is_ruler(@ticks, percent) and @ticks[@ticks.size - 1] == travel
   claim marks.is_ruler(@edges, 1) and @edges.size == @ticks.size + 1
+
+// Reading a chart checks those claims.
+pub Chart is Json
 
 pub fn Chart.new(take ticks: List<Int>, take edges: List<Int>) -> Chart {
   require marks.are_spread(ticks, percent) and ticks[ticks.size - 1] == travel

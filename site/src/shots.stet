@@ -11,7 +11,8 @@ pub table Ease | motion: Str                                    | crowding: Str 
   slow_middle  | "is fast at both ends and hangs in the middle" | "toward the middle"
 }
 
-pub data Shot { title: Text, brief: Text, scene: Scene, ease: Ease, original: Chart }
+// Only a surprise shot has a `seed`, from which it can be made again.
+pub data Shot { title: Text, brief: Text, scene: Scene, ease: Ease, original: Chart, seed: Int? = none }
 
 // The set shots, from the easiest to the hardest.
 pub const reel: List<Shot> = [

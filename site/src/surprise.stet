@@ -6,7 +6,10 @@ import ./shots { Ease, Scene, Shot }
 // In percent. A smaller step would look like a longer hold.
 const least_step = 4
 
+// Only the seed is saved, so a change to what a seed makes would change the shot on someone's desk.
 pub fn surprise_shot(seed: Int) -> Shot {
+  claim result.seed == seed
+
   var rng = random.new(seed)
   ease = Ease.all[rng.below(Ease.all.size)]
   in_betweens = 3 + rng.below(4)
@@ -17,6 +20,7 @@ pub fn surprise_shot(seed: Int) -> Shot {
     scene: Scene.all[rng.below(Scene.all.size)],
     ease,
     original: Chart.written(ticks, random_holds(edit rng, in_betweens)),
+    seed,
   }
 }
 
