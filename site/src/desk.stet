@@ -1,12 +1,11 @@
 // The state of the apprentice's desk: their chart for each shot, and how the open one is played.
 import extra/undo { History }
 import ./attempt { Attempt, Change }
+import ./drawer { surprise_index }
 import ./navigation
 import ./progress { Take }
 import ./projector { Speed }
 import ./saved
-import ./shots { reel }
-import ./surprise { surprise_shot }
 
 pub table Showing | label: Str {
   original        | "Original"
@@ -17,9 +16,10 @@ pub table Showing | label: Str {
 // Something on the chart that can be dragged.
 pub type Mark = tick(drawing: Int) | edge(drawing: Int)
 
-var attempts = reel.map(shot => Attempt(shot)) + [new_surprise()]
+live folders = drawer.folders()
 var history = History<Attempt>.new()
-pub var shot_index = 0
+pub var shot_index = drawer.last_opened()
+live attempt = @folders.attempts[@shot_index]
 
 // A drag is only laid over the attempt until it's dropped. So neighbors that it has pushed aside
 // spring back, and it's a single step to undo.
@@ -29,11 +29,11 @@ var dragged: Change? = none
 var last_picked_up: Mark? = none
 
 pub var speed = Speed.full
-pub var showing = Showing.original
+pub var showing = first_showing()
 pub var has_onion_skin = true
 
-live current = with_drag(@attempts[@shot_index])
-pub live all_shots = @attempts.map(it => it.shot)
+live current = with_drag(@attempt)
+pub live all_shots = @folders.attempts.map(it => it.shot)
 pub live shot = @current.shot
 pub live chart = @current.chart
 pub live verdict = @current.verdict()
@@ -50,39 +50,46 @@ pub fn open_shot(index: Int) {
   cancel_drag()
   if index != @shot_index { @history.clear() }
   @shot_index = index
+  drawer.note_opened(index)
   present()
 }
 
 // After the set shots comes one surprise after another.
 pub fn open_next_shot() {
-  if @shot_index == reel.size and @is_handed_in { @attempts[@shot_index] = new_surprise() }
-  open_shot(min(@shot_index + 1, reel.size))
+  if @shot_index == surprise_index and @is_handed_in { keep(drawer.new_surprise()) }
+  open_shot(min(@shot_index + 1, surprise_index))
 }
 
-fn new_surprise() -> Attempt { Attempt(surprise_shot(Random.below(1_000_000_000))) }
+fn keep(changed: Attempt) { @folders.put(@shot_index, changed) }
 
 pub fn hand_in() {
   finish_drag()
-  checked = @attempts[@shot_index].hand_in() else return
+  var changed = copy @attempt
+  checked = changed.hand_in() else return
+  keep(changed)
   saved.add_take(Take(@shot.title, checked))
   @history.clear()
   present()
 }
 
 pub fn retake() {
-  @attempts[@shot_index].take_back()
+  var changed = copy @attempt
+  changed.take_back()
+  keep(changed)
   present()
 }
 
 // On a phone, the buttons that lead here are far below the stage.
 fn present() {
-  cue(if @is_handed_in { :both } else { :original })
+  cue(first_showing())
   Window.scroll_into_view("stage")
 }
 
-fn with_drag(take attempt: Attempt) -> Attempt {
-  if @dragged is some(change) { attempt.apply(change) }
-  attempt
+fn first_showing() -> Showing { if @attempt.is_handed_in { :both } else { :original } }
+
+fn with_drag(take shown: Attempt) -> Attempt {
+  if @dragged is some(change) { shown.apply(change) }
+  shown
 }
 
 pub fn pick_up(mark: Mark) {
@@ -110,17 +117,23 @@ fn finish_drag() {
 
 pub fn make(change: Change) {
   cancel_drag()
-  @history.change(edit @attempts[@shot_index], it => it.apply(change))
+  var changed = copy @attempt
+  @history.change(edit changed, it => it.apply(change))
+  keep(changed)
 }
 
 pub fn undo_change() {
   cancel_drag()
-  @history.undo(edit @attempts[@shot_index])
+  var changed = copy @attempt
+  @history.undo(edit changed)
+  keep(changed)
 }
 
 pub fn redo_change() {
   cancel_drag()
-  @history.redo(edit @attempts[@shot_index])
+  var changed = copy @attempt
+  @history.redo(edit changed)
+  keep(changed)
 }
 
 pub fn cue(chosen: Showing) {

@@ -119,3 +119,15 @@ pub fn answer(tab: BrowserTab, is_right: Bool) {
   slowing = clip_that_slows(tab)
   tab.click("It's clip {if is_right { slowing } else { 3 - slowing }}")
 }
+
+// The apprentice's chart, and after a hand-in its stamp and the original's chart.
+pub fn open_chart(tab: BrowserTab) -> List<Text> { tab.texts(css(".stamp, .editor .name, .total, .answer")) }
+
+pub fn shot_button(number: Int) -> Text { css("nav button:nth-child({number})") }
+
+pub fn every_chart(tab: BrowserTab) -> List<List<Text>> {
+  List.filled_by(9, i => {
+    tab.click(shot_button(i + 1))
+    open_chart(tab)
+  })
+}

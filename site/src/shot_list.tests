@@ -1,29 +1,17 @@
 import test_tabs { BrowserTab, css, open_tab }
-import ./helpers { hand_in }
+import ./helpers { every_chart, hand_in, open_chart, shot_button }
 
 with test_tabs
-
-// The apprentice's chart, and after a hand-in its stamp and the original's chart.
-fn sheet(tab: BrowserTab) -> List<Text> { tab.texts(css(".stamp, .editor .name, .total, .answer")) }
 
 test "going on from the last set shot comes back to a surprise that's waiting to be revised" {
   tab = open_tab("/")
   tab.click("Shot 9: Surprise shot")
   hand_in(tab, [10], [])
-  left = sheet(tab)
+  left = open_chart(tab)
   tab.click("Shot 8: Over the rooftops")
   tab.click("Hand it in")
   tab.click("Next shot")
-  expect sheet(tab) == left
-}
-
-fn shot_button(number: Int) -> Text { css("nav button:nth-child({number})") }
-
-fn every_sheet(tab: BrowserTab) -> List<List<Text>> {
-  List.filled_by(9, i => {
-    tab.click(shot_button(i + 1))
-    sheet(tab)
-  })
+  expect open_chart(tab) == left
 }
 
 test "no way of leaving a shot changes any chart, except going on from a surprise to the next" {
@@ -36,12 +24,12 @@ test "no way of leaving a shot changes any chart, except going on from a surpris
     if are_handed_in { tab.click("Hand it in") }
   }
 
-  before = every_sheet(tab)
+  before = every_chart(tab)
   for from in 1..=9 {
     tab.click(shot_button(from))
     for screen in ["Train your eye", "Logbook", "Rebuild a shot"] { tab.click(screen) }
     if are_handed_in { tab.click("Next shot") }
-    after = every_sheet(tab)
+    after = every_chart(tab)
     expect after[..8] == before[..8]
     expect (after[8] != before[8]) == (are_handed_in and from == 9)
   }

@@ -3,6 +3,8 @@ import random { Rng }
 import ./chart { Chart }
 import ./shots { Ease, Scene, Shot }
 
+pub const surprise_title = "Surprise shot"
+
 // In percent. A smaller step would look like a longer hold.
 const least_step = 4
 
@@ -15,7 +17,7 @@ pub fn surprise_shot(seed: Int) -> Shot {
   in_betweens = 3 + rng.below(4)
   ticks = eased_ticks(ease, in_betweens, sharpness: 1.3 + rng.float())
   Shot {
-    title: "Surprise shot",
+    title: surprise_title,
     brief: "This one was timed just now, so there are no hints. There's always another after it.",
     scene: Scene.all[rng.below(Scene.all.size)],
     ease,
