@@ -16,7 +16,7 @@ pub table Showing | label: Str {
 // Something on the chart that can be dragged.
 pub type Mark = tick(drawing: Int) | edge(drawing: Int)
 
-live folders = drawer.folders()
+live folders = drawer.folders(on.outside_change: if value == @shot_index { take_up_afresh() })
 var history = History<Attempt>.new()
 pub var shot_index = drawer.last_opened()
 live attempt = @folders.attempts[@shot_index]
@@ -61,6 +61,15 @@ pub fn open_next_shot() {
 }
 
 fn keep(changed: Attempt) { @folders.put(@shot_index, changed) }
+
+// The open attempt has been replaced, so neither Undo nor a drag may bring back the old one.
+fn take_up_afresh() {
+  cancel_drag()
+  @last_picked_up = none
+  @history.clear()
+  @showing = first_showing()
+  @film.rewind()
+}
 
 pub fn hand_in() {
   finish_drag()

@@ -1,5 +1,6 @@
 // Keeps the attempt at each shot in the browser. Each has a key of its own, so that neither work on
 // one nor damage to it can reach another.
+import storage
 import ./attempt { Attempt }
 import ./sheet
 import ./shots { reel }
@@ -34,13 +35,20 @@ pub fn last_opened() -> Int {
 
 pub fn note_opened(index: Int) { _ = Storage.set(:local, "open_shot", titles[index]) }
 
-pub helper folders() {
+// `on.outside_change` is given the index of each shot whose attempt another tab has changed.
+pub helper folders(on.outside_change: Int) {
   var all = List.filled_by(titles.size, index => read_folder(index))
 
   pub live attempts = @all.map(folder => folder.attempt)
 
   pub fn put(index: Int, attempt: Attempt) {
     if attempt == @all[index].attempt { return }
+
+    // Work on a surprise that another tab has just replaced mustn't overwrite the new one.
+    if is_stale(index) and read_folder(index).attempt.shot != @all[index].attempt.shot {
+      return catch_up()
+    }
+
     @all[index].attempt = attempt
     save(index)
   }
@@ -48,6 +56,26 @@ pub helper folders() {
   fn save(index: Int) {
     text = sheet.to_text(@all[index].attempt)
     if Storage.set(:local, key_of(index), text) { @all[index].text = text }
+  }
+
+  fn is_stale(index: Int) -> Bool { Storage.get(:local, key_of(index)) != @all[index].text }
+
+  fn catch_up() {
+    for index in 0..titles.size {
+      if not is_stale(index) { continue }
+      @all[index] = read_folder(index)
+      on.outside_change(index)
+    }
+  }
+
+  live other_tabs = storage.watch("desk/", on.outside_change: catch_up())
+
+  // A tab that's frozen isn't told what the others save.
+  task catch_up_on_waking {
+    loop {
+      await Window.wait_for(["visibilitychange"])
+      catch_up()
+    }
   }
 
   // A surprise has to be saved even if it's untouched, or the next visit would deal another.

@@ -1,3 +1,4 @@
+import random
 import test_tabs { BrowserTab, css, open_blank_tab, open_tab }
 import ./helpers {
   every_chart, hand_in, holds, set_holds, set_ticks, open_chart, shot_button, ticks,
@@ -91,4 +92,94 @@ test "each kind of change is kept" {
   before = open_chart(tab)
   tab.reload()
   expect open_chart(tab) == before
+}
+
+test "two tabs each keep their own shot's chart, and a third has both" {
+  (one, two) = (open_tab("/"), open_tab("/"))
+  set_ticks(one, [40, 70, 90])
+  two.click("Shot 2: The big drum")
+  set_ticks(two, [12, 30, 60])
+  expect one.texts(css("h2")) == ["Rolling to rest"] and one.is_enabled("Undo")
+
+  three = open_tab("/")
+  expect ticks(three) == [12, 30, 60]
+  three.click("Shot 1: Rolling to rest")
+  expect ticks(three) == [40, 70, 90]
+}
+
+test "a tab follows another's change to its open shot, and can't undo that" {
+  (one, two) = (open_tab("/"), open_tab("/"))
+  set_ticks(one, [30])
+  set_ticks(two, [35])
+  expect ticks(one) == [35, 50, 75] and one.is_disabled("Undo")
+  two.click("Hand it in")
+  expect one.texts(css(".stamp")) == ["Retake"] and one.count(css("#stage .cel")) == 2
+  two.click("Revise it")
+  expect one.count(css(".stamp, .original, .cel-pencil")) == 0
+  expect logbook(one).size == 1
+}
+
+// What another tab would save for "The big drum", with ticks at 12, 30 and 60.
+const drum =
+  `{"chart":{"ticks":[0,120,300,600,1000],"edges":[0,7,10,13,15,24]},"is_handed_in":false}`
+
+test "a tab that hasn't heard of another's chart leaves it alone, and has it on waking" {
+  tab = open_tab("/")
+  tab.store(:local, "desk/The big drum", drum, is_heard: false)
+  hand_in(tab, [30], [])
+  tab.hide()
+  tab.show()
+  tab.click("Shot 2: The big drum")
+  expect ticks(tab) == [12, 30, 60]
+}
+
+test "the later of two changes to a shot is kept, even if its tab hadn't heard of the first" {
+  tab = open_tab("/")
+  tab.click("Shot 2: The big drum")
+  tab.store(:local, "desk/The big drum", drum, is_heard: false)
+  set_ticks(tab, [20])
+  tab.reload()
+  expect ticks(tab) == [20, 50, 75]
+}
+
+test "work on a surprise that another tab has replaced doesn't overwrite the new one" {
+  tab = open_tab("/")
+  for label in ["Shot 9: Surprise shot", "Hand it in"] { tab.click(label) }
+  var newer = Attempt(surprise_shot(7))
+  newer.apply(:move_tick(1, 30))
+  tab.store(:local, "desk/Surprise shot", sheet.to_text(newer), is_heard: false)
+  tab.click(each("Revise it", "Next shot"))
+  expect ticks(tab) == [3, 40, 60, 80]
+  tab.reload()
+  expect ticks(tab) == [3, 40, 60, 80]
+}
+
+test "whichever tab works on whichever shot, every tab has the latest of each, through reloads" {
+  set_time_limit(120s)
+  tabs = [open_tab("/"), open_tab("/")]
+  var rng = random.new(each(0..3)), latest = every_chart(tabs[0]), takes = 0
+  for _ in 0..30 {
+    (tab, index) = (tabs[rng.below(2)], [0, 1, 7, 8][rng.below(4)])
+    tab.click(shot_button(index + 1))
+    expect open_chart(tab) == latest[index]
+    if tab.is_visible("Revise it") {
+      tab.click(if index == 8 and rng.below(2) == 0 { "Next shot" } else { "Revise it" })
+    } else if rng.below(3) == 0 {
+      tab.click("Hand it in")
+      takes += 1
+    } else {
+      tab.press_in("Tick {1 + rng.below(3)}", ["shift+left", "right", "end"][rng.below(3)])
+      tab.click("Hold {1 + rng.below(3)} longer")
+    }
+
+    latest[index] = open_chart(tab)
+    if rng.below(4) == 0 {
+      tab.reload()
+      expect open_chart(tab) == latest[index]
+    }
+  }
+
+  for tab in [tabs[0], tabs[1], open_tab("/")] { expect every_chart(tab) == latest }
+  tabs[0].click("Logbook")
+  expect tabs[0].texts(css(".found"))[0].ends_with(" of {takes} charts.")
 }
