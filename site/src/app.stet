@@ -2,6 +2,7 @@ import icons
 import widgets/dialog
 import widgets/tabs
 import widgets/tooltips { Tooltips }
+import ./desk
 import ./desk_screen { DeskScreen }
 import ./eye_screen { EyeScreen }
 import ./help { Help }
@@ -11,8 +12,9 @@ import ./navigation { Screen }
 import ./saved
 import ./tool_button { ToolButton }
 
-// Nothing on any screen erases the logbook unless the apprentice has said yes.
+// Nothing on any screen erases the logbook or the desk unless the apprentice has said yes.
 claim before saved.erase() { dialog.confirm returned true }
+claim before desk.erase() { dialog.confirm returned true }
 
 view Page() {
   <div class="app dark" on.keydown={keys.press(event)}>

@@ -62,6 +62,14 @@ pub fn open_next_shot() {
 
 fn keep(changed: Attempt) { @folders.put(@shot_index, changed) }
 
+// Leaves the desk as it is on a first visit.
+pub fn erase() {
+  @folders.erase()
+  @shot_index = 0
+  drawer.note_opened(0)
+  take_up_afresh()
+}
+
 // The open attempt has been replaced, so neither Undo nor a drag may bring back the old one.
 fn take_up_afresh() {
   cancel_drag()

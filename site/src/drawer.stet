@@ -53,6 +53,15 @@ pub helper folders(on.outside_change: Int) {
     save(index)
   }
 
+  pub fn erase() {
+    for index in 0..titles.size {
+      _ = Storage.set(:local, key_of(index), none)
+      @all[index] = read_folder(index)
+    }
+
+    save(surprise_index)
+  }
+
   fn save(index: Int) {
     text = sheet.to_text(@all[index].attempt)
     if Storage.set(:local, key_of(index), text) { @all[index].text = text }

@@ -183,3 +183,39 @@ test "whichever tab works on whichever shot, every tab has the latest of each, t
   tabs[0].click("Logbook")
   expect tabs[0].texts(css(".found"))[0].ends_with(" of {takes} charts.")
 }
+
+test "erasing says that it clears the desk, and does so in every tab only after a yes" {
+  set_time_limit(120s)
+  (one, two) = (open_tab("/"), open_tab("/"))
+  untouched = every_chart(one)[..8]
+  one.click("Shot 1: Rolling to rest")
+  set_ticks(one, [40, 70, 90])
+  two.click("Shot 2: The big drum")
+  hand_in(two, [12, 30, 60], [])
+  surprise = surprise_original(two)
+  worked_on = every_chart(two)
+
+  three = open_tab("/")
+  for label in ["Logbook", "Erase the logbook"] { three.click(label) }
+  expect three.has_text(css("dialog"), "every chart on the desk will be cleared")
+  three.press("escape")
+  three.click("Rebuild a shot")
+  expect every_chart(three) == worked_on
+
+  for label in ["Logbook", "Erase the logbook", "Erase", "Rebuild a shot"] { three.click(label) }
+  expect ticks(one) == [25, 50, 75] and one.is_disabled("Undo")
+  if each(false, true) { three.reload() }
+  expect three.texts(css("h2")) == ["Rolling to rest"]
+  cleared = every_chart(three)
+  expect cleared[..8] == untouched and every_chart(two) == cleared
+  expect surprise_original(three) != surprise
+}
+
+test "after erasing, neither Undo nor the overlay brings back the last apprentice's chart" {
+  tab = open_tab("/")
+  set_ticks(tab, [30])
+  if each(false, true) { tab.click("Hand it in") }
+  for label in ["Logbook", "Erase the logbook", "Erase", "Rebuild a shot"] { tab.click(label) }
+  expect ticks(tab) == [25, 50, 75] and tab.is_disabled("Undo")
+  expect tab.count(css(".stamp, .original, .cel-pencil")) == 0
+}

@@ -2,6 +2,7 @@
 import fields
 import extra/data_table { column }
 import widgets/dialog
+import ./desk
 import ./eye
 import ./quality { Quality }
 import ./saved
@@ -36,7 +37,7 @@ pub view Logbook() {
 action erase() {
   skip if running
 
-  detail = "Your scores will be forgotten, and your eye's levels will start again."
+  detail = "Your scores will be forgotten, your eye's levels will start again, and every chart on the desk will be cleared."
   if await dialog.confirm(
     "Erase the logbook?",
     detail: detail,
@@ -44,6 +45,7 @@ action erase() {
     is_destructive: true,
   ) {
     saved.erase()
+    desk.erase()
     eye.restart_round()
   }
 }
