@@ -11,6 +11,7 @@ import ./logbook { Logbook }
 import ./navigation { Screen }
 import ./saved
 import ./tool_button { ToolButton }
+import ./warnings { Warnings }
 
 // Nothing on any screen erases the logbook or the desk unless the apprentice has said yes.
 claim before saved.erase() { dialog.confirm returned true }
@@ -19,6 +20,7 @@ claim before desk.erase() { dialog.confirm returned true }
 view Page() {
   <div class="app dark" on.keydown={keys.press(event)}>
     <Masthead/>
+    <Warnings/>
     <main>
       <tabs.Panel id="screens">
         match navigation.screen {

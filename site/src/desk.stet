@@ -40,6 +40,8 @@ pub live verdict = @current.verdict()
 pub live is_handed_in = @current.is_handed_in
 pub live can_undo = @history.can_undo()
 pub live can_redo = @history.can_redo()
+pub live unreadable_titles = @folders.unreadable_titles
+pub live has_unsaved = @folders.has_unsaved
 
 live film = projector.projector(@shot.original.frames(), @speed, navigation.screen == :desk)
 
@@ -69,6 +71,8 @@ pub fn erase() {
   drawer.note_opened(0)
   take_up_afresh()
 }
+
+pub fn give_up_unreadable() { @folders.give_up_unreadable() }
 
 // The open attempt has been replaced, so neither Undo nor a drag may bring back the old one.
 fn take_up_afresh() {

@@ -14,12 +14,16 @@ const titles: List<Text> = reel.map(shot => shot.title) + [surprise_title]
 fn key_of(index: Int) -> Text { "desk/{titles[index]}" }
 
 // `text` is what the shot's key held when this tab last looked.
-data Folder { attempt: Attempt, text: Text? = none }
+data Folder { attempt: Attempt, text: Text? = none, trouble: Trouble? = none }
+type Trouble = unreadable | unsaved
 
 fn read_folder(index: Int) -> Folder {
   text = Storage.get(:local, key_of(index)) else return Folder { attempt: first_attempt(index) }
   shot = if index == surprise_index { sheet.surprise_in(text) } else { reel[index] }
-  Folder { attempt: sheet.from_text(shot, text) else Attempt(shot), text }
+  match sheet.from_text(shot, text) {
+    some(attempt) => Folder { attempt, text }
+    none => Folder { attempt: Attempt(shot), text, trouble: :unreadable }
+  }
 }
 
 fn first_attempt(index: Int) -> Attempt {
@@ -40,6 +44,11 @@ pub helper folders(on.outside_change: Int) {
   var all = List.filled_by(titles.size, index => read_folder(index))
 
   pub live attempts = @all.map(folder => folder.attempt)
+
+  pub live unreadable_titles =
+    @all.filter(it => it.trouble == :unreadable).map(it => it.attempt.shot.title)
+
+  pub live has_unsaved = @all.any(folder => folder.trouble == :unsaved)
 
   pub fn put(index: Int, attempt: Attempt) {
     if attempt == @all[index].attempt { return }
@@ -62,9 +71,19 @@ pub helper folders(on.outside_change: Int) {
     save(surprise_index)
   }
 
+  // Saves the fresh charts over the damaged ones, so that the next visit doesn't report them again.
+  pub fn give_up_unreadable() {
+    catch_up()
+    for index in 0..titles.size {
+      if @all[index].trouble == :unreadable { save(index) }
+    }
+  }
+
   fn save(index: Int) {
     text = sheet.to_text(@all[index].attempt)
-    if Storage.set(:local, key_of(index), text) { @all[index].text = text }
+    is_saved = Storage.set(:local, key_of(index), text)
+    if is_saved { @all[index].text = text }
+    @all[index].trouble = if is_saved { none } else { :unsaved }
   }
 
   fn is_stale(index: Int) -> Bool { Storage.get(:local, key_of(index)) != @all[index].text }

@@ -219,3 +219,110 @@ test "after erasing, neither Undo nor the overlay brings back the last apprentic
   expect ticks(tab) == [25, 50, 75] and tab.is_disabled("Undo")
   expect tab.count(css(".stamp, .original, .cel-pencil")) == 0
 }
+
+fn warnings(tab: BrowserTab) -> List<Text> { tab.texts(css(".alert p")) }
+
+fn damage(tab: BrowserTab, key: Str, sound: Str, damaged: Str) {
+  text = tab.stored(:local, key) else panic("it wasn't saved")
+  expect text.contains(sound)
+  tab.store(:local, key, text.replace(sound, damaged))
+}
+
+test "a damaged chart starts afresh by itself, and the page says so" {
+  set_time_limit(120s)
+  tab = open_tab("/")
+  untouched = every_chart(tab)
+  tab.click("Shot 1: Rolling to rest")
+  work_on_three_shots(tab)
+  var expected = every_chart(tab)
+  expect warnings(tab) == []
+
+  // The holds add up to 23, key pose B has moved, or the text is cut short.
+  (sound, damaged) = each(("24]", "23]"), ("1000]", "990]"), ("false}", ""))
+  damage(tab, "desk/The big drum", sound, damaged)
+  tab.reload()
+  expect warnings(tab) == ["A saved chart couldn't be read, so “The big drum” starts afresh."]
+  expected[1] = untouched[1]
+  expect every_chart(tab) == expected
+  expect logbook(tab) == ["1 Rolling to rest Reversed easing 62%"]
+}
+
+test "a damaged logbook starts empty, the page says so, and every chart is as it was" {
+  tab = open_tab("/")
+  work_on_three_shots(tab)
+  before = every_chart(tab)
+  damage(tab, "progress", `"score"`, "")
+  tab.reload()
+  expect warnings(tab) == ["The saved logbook couldn't be read, so it starts empty."]
+  expect every_chart(tab) == before and logbook(tab) == []
+}
+
+test "a surprise whose chart is damaged is still the same shot" {
+  tab = open_tab("/")
+  original = surprise_original(tab)
+  untouched = open_chart(tab)
+  set_ticks(tab, [3])
+  damage(tab, "desk/Surprise shot", "1000]", "990]")
+  tab.reload()
+  expect warnings(tab) == ["A saved chart couldn't be read, so “Surprise shot” starts afresh."]
+  expect open_chart(tab) == untouched and surprise_original(tab) == original
+}
+
+test "with everything damaged, each loss is reported until it's dismissed, and the desk works" {
+  tab = open_blank_tab()
+  keys = ["progress", "open_shot"] + titles.map(title => "desk/{title}")
+  for key in keys { tab.store(:local, key, "\{") }
+  tab.visit("/")
+  expect tab.texts(css("h2")) == ["Rolling to rest"]
+  charts = every_chart(tab)
+  tab.reload()
+  expect warnings(tab).size == 10
+
+  tab.click("Dismiss")
+  expect warnings(tab) == []
+  tab.reload()
+  expect warnings(tab) == [] and every_chart(tab) == charts
+  expect tab.stored(:local, "progress.unread") == "\{"
+}
+
+test "erasing leaves the next apprentice no warning about damage" {
+  tab = open_blank_tab()
+  for key in ["progress", "desk/The big drum"] { tab.store(:local, key, "\{") }
+  tab.visit("/")
+  expect warnings(tab).size == 2
+  for label in ["Logbook", "Erase the logbook", "Erase"] { tab.click(label) }
+  expect warnings(tab) == []
+  tab.reload()
+  expect warnings(tab) == []
+}
+
+test "dismissing a warning doesn't erase what another tab has saved since" {
+  tab = open_blank_tab()
+  for key in ["progress", "desk/The big drum"] { tab.store(:local, key, "\{") }
+  tab.visit("/")
+  takes = `{"takes":[{"shot":"Come on in","score":100,"faults":[]}]}`
+  tab.store(:local, "progress", takes, is_heard: false)
+  tab.store(:local, "desk/The big drum", drum, is_heard: false)
+  tab.click("Dismiss")
+  tab.reload()
+  tab.click("Shot 2: The big drum")
+  expect ticks(tab) == [12, 30, 60] and logbook(tab) == ["1 Come on in Passed 100%"]
+}
+
+test "a chart that can't be saved stays on the desk, with a warning until it is saved" {
+  tab = open_tab("/")
+  set_ticks(tab, [30])
+  tab.set_storage_full(true)
+  set_ticks(tab, [40])
+  tab.hide()
+  tab.show()
+  expect ticks(tab) == [40, 50, 75]
+  expect warnings(tab)
+    == ["This browser couldn't save a chart, so a reload would lose its changes."]
+
+  tab.set_storage_full(false)
+  set_ticks(tab, [45])
+  expect warnings(tab) == []
+  tab.reload()
+  expect ticks(tab) == [45, 50, 75]
+}

@@ -6,6 +6,7 @@ import ./quality { Quality }
 live slot = storage.slot("progress", Progress {})
 
 pub live so_far = @slot.value
+pub live is_unreadable = @slot.is_unreadable
 
 // A tab that's frozen isn't told what the others save.
 task catch_up_on_waking {
@@ -22,4 +23,17 @@ pub fn add_answer(quality: Quality, is_right: Bool) {
   @slot.change(it => it.add_answer(quality, is_right))
 }
 
-pub fn erase() { @slot.set(Progress {}) }
+// Moves a damaged logbook aside, so that the next visit doesn't report it again. The slot does that
+// itself only when it saves something that isn't empty.
+pub fn give_up_unreadable() {
+  @slot.read_again()
+  if not @slot.is_unreadable { return }
+  _ = Storage.set(:local, "progress.unread", Storage.get(:local, "progress"))
+  _ = Storage.set(:local, "progress", none)
+  @slot.read_again()
+}
+
+pub fn erase() {
+  give_up_unreadable()
+  @slot.set(Progress {})
+}

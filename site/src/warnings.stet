@@ -1,0 +1,27 @@
+// Tells the apprentice about saved work that has been lost, or that would be.
+import ./desk
+import ./saved
+
+pub view Warnings() {
+  fn dismiss() {
+    saved.give_up_unreadable()
+    desk.give_up_unreadable()
+  }
+
+  if saved.is_unreadable or not desk.unreadable_titles.is_empty() {
+    <div class="alert warning" role="alert">
+      <div>
+        if saved.is_unreadable { <p>"The saved logbook couldn't be read, so it starts empty."</p> }
+        for title in desk.unreadable_titles {
+          <p>"A saved chart couldn't be read, so “{title}” starts afresh."</p>
+        }
+      </div>
+      <button class="small" on.click={dismiss()}>"Dismiss"</button>
+    </div>
+  }
+  if desk.has_unsaved {
+    <div class="alert warning" role="alert">
+      <p>"This browser couldn't save a chart, so a reload would lose its changes."</p>
+    </div>
+  }
+}
