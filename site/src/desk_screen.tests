@@ -53,3 +53,22 @@ test "a second finger takes over from the first on any two marks, and each drag 
     expect one.places(tab).first() == one.first and tab.is_disabled("Undo")
   }
 }
+
+test "a drag is saved when it's dropped, unless another tab has changed the chart meanwhile" {
+  set_time_limit(120s)
+  tab = open_tab("/")
+  row = Row.all[each(0..2)]
+  row.touch(tab, row.first, 1)
+  row.slide(tab, row.first + 3, 1)
+  tab.finger_up()
+  tab.reload()
+  expect row.places(tab).first() == row.first + 3
+
+  row.touch(tab, row.last, 1)
+  row.slide(tab, row.last + 2, 1)
+  tab.store(:local, "desk/Rolling to rest", none)
+  row.slide(tab, row.last + 3, 1)
+  tab.finger_up()
+  tab.reload()
+  expect row.places(tab).first() == row.first and row.places(tab).last() == row.last
+}
