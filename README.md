@@ -6,16 +6,13 @@ A drill for apprentice animators, named after the job of drawing the frames betw
     stet release        # writes the site to site/dist
     sh .ci/run          # proves and tests it
 
-## Questions for the owner
+## Rules and limits that the owner has settled
 
-The brief doesn't settle these. Each says what the page does today, and then the alternative.
-
-1. **Should the charts on the desk outlast a reload?** A reload loses them without warning, along with the surprise shot and the round. Opening another shot also ends Undo, even of "Start over". The charts could be saved beside the logbook.
-2. **Should a copied chart count as a pass?** A hand-in shows the original's figures, and typing them in after "Revise it" earns the same "OK". The logbook could mark first-time passes.
-5. **Is a hold's difference a ratio?** Levels 4 and 5 both differ by two frames, and 6 to 8 by one, among longer and longer holds. The extra frames come out of key pose B's hold, which is a second clue. Counting plain frames would leave five levels.
-6. **Should skipping a pair count as a miss?** Changing quality and back, or reloading, deals a new pair and keeps the streak. The unanswered pair could be kept.
-7. **Should a damaged logbook be announced?** If it can't be read, the page starts empty and says nothing. The old text is kept under "progress.unread", even after erasing, and the page can't restore it. A saved score of 999 is shown as it is. It takes an edit by hand, or another version of the page, to cause either.
-8. **Are saves safe enough?** Two tabs that save within a few milliseconds may lose one change, and a browser that's killed may lose its last minute. A record for each take would protect the takes, but the saved logbooks would have to be converted.
+- **A pass after "Revise it" counts,** as a retake does in a studio, though the hand-in showed the original's figures.
+- **A hold's difference is a ratio.** Levels 4 and 5 both differ by two frames, and 6 to 8 by one, among longer and longer holds. The extra frames come out of key pose B's hold.
+- **A skipped pair is no answer, so it's no miss.** Changing quality and back, or reloading, deals a new pair and keeps the streak.
+- **Saved takes are trusted.** A score of 999 that was written by hand is shown as it is.
+- **Saves are safe enough.** Two tabs that save within a few milliseconds may lose one change, and a browser that's killed may lose its last minute.
 
 ## How to use it
 
@@ -41,6 +38,14 @@ A tick *jerks* if the step after it is more than 5 percentage points longer than
 
 The notes, the offer of pairs and new logbook entries all follow this, on set and surprise shots. A take that's already logged keeps the names that it was given.
 
+## What's kept in the browser
+
+- After a reload or on a later visit, every shot has the chart that it had, still handed in if it was. The surprise shot is the same one, and the shot that was last opened, in any tab, is open. Coming back logs no take. Undo's history and the round aren't kept.
+- With two tabs, the latest change to each shot is kept, and work on one shot never overwrites another's chart. Each tab follows the other's changes, and a change to its open shot ends its Undo and any drag.
+- Erasing the logbook clears the desk too. It deals a new surprise, and opens the first shot.
+- If the logbook or a chart can't be read, or the chart breaks a rule, only that starts afresh. The page says so until that's dismissed, or something new is saved in its place. A surprise stays the same shot as long as its seed can be read. A damaged logbook's text is moved to "progress.unread", where it stays even after erasing, and the page can't restore it.
+- If the browser won't save a chart, it stays on the desk until a reload, and the page says so.
+
 ## The rules that it keeps
 
 The levels and the checker's thresholds were chosen by judgment, and haven't been tried on animators.
@@ -53,6 +58,7 @@ On the desk:
 - **The key poses never move** from the two ends of the chart, and the in-betweens stay in order between them (`chart.stet`).
 - **A change that has room is made.** A tick or an edge goes where it's put, and a hold gets longer or shorter by exactly one frame. Moving a tick changes no hold, and changing a hold moves no tick (`attempt.stet`).
 - **A hand-in checks your chart against the original, once,** and locks it until you revise it. That's the verdict while it's locked, and there's none while it can be changed (`attempt.stet`). Undo swaps in a whole earlier attempt, so that it keeps the lock is only tested.
+- **An attempt reads back from its saved text just as it was,** with its chart and whether it's handed in. Whatever text is read, an attempt that comes of it is for the shot that was asked for, so the first two rules hold for it too (`sheet.stet`). Storing that text, and making a surprise again from its seed, are only tested.
 
 In the checker (`checker.stet`):
 
@@ -73,7 +79,7 @@ In the logbook (`progress.stet`):
 
 - **A new take reads "Passed" just when the chart passed,** and has the checker's score and faults. Adding it changes no other take and no level, and a shot's best score is the highest under its title.
 - **An answer moves only its own quality's level,** by the rule above. It leaves the other two, and the takes.
-- **Erasing runs only after a yes** in a dialog (`app.stet`). This proof relies on Stet's experimental model of pages.
+- **Erasing the logbook and the desk runs only after a yes** in a dialog (`app.stet`). This proof relies on Stet's experimental model of pages.
 
 ### Only tested
 
@@ -81,6 +87,7 @@ Apart from that last one, the proofs stop at the files of rules. They don't cove
 
 - That an untouched chart is called too even on every shot. That's tried on all the set shots, and on 5,000 surprise ones.
 - That each button, drag and key asks for the change that you meant, which drawing gives up or gains the frame, and that Undo works.
+- That a reload changes no chart and nothing in the logbook, that two tabs keep the latest change to each shot, and that erasing clears the desk. That damage costs only what's damaged, and is reported.
 - That leaving a shot loses no chart, and that each mark in the list of shots is that shot's own.
 - All that the page shows, including the playback, the charts, the notes and the scores. Pairs in each quality are watched frame by frame, answered, and compared with the charts below them.
 - That a failed take's row in the logbook has the same names as its notes, and the logbook's totals.
@@ -92,7 +99,8 @@ Apart from that last one, the proofs stop at the files of rules. They don't cove
 ### Checked as it runs
 
 - That a shot's original is a well-formed chart, as each is made.
-- That a saved level is from 1 to 8. If one isn't, the page starts with an empty logbook. Saved takes are trusted as they are.
+- That a saved chart is well formed, and has its shot's drawings and frames, as each is read. If it isn't, that shot starts afresh.
+- That a saved level is from 1 to 8. If one isn't, the page starts with an empty logbook.
 
 ## Where the brief was silent
 
@@ -101,16 +109,17 @@ Apart from that last one, the proofs stop at the files of rules. They don't cove
 - A hold can't differ by less than a frame. So its difference is measured against the usual hold, and goes from 8 frames among twos to 5 frames among fours.
 - The original's chart and the overlay show only while yours is handed in and locked. You can revise it, and each hand-in is logged.
 - Scores and levels are saved in the browser. A right answer counts toward two in a row across rounds and visits. An answer moves the latest saved level. A round starts again if another tab changes that, which a sleeping tab finds out as it wakes.
-- The charts on the desk last until a reload. A surprise shot is replaced only when you press "Next shot" on it. Its score goes in the logbook, and only the set shots are marked with a best score.
+- Opening another shot ends Undo. A surprise shot is replaced only when you press "Next shot" on it, or erase the logbook. Its score goes in the logbook, and only the set shots are marked with a best score.
 - One tick or edge is dragged at a time. A second finger takes over, and what the first has done is kept.
 
 ## The code
 
-It's all in site/src. The files named above, apart from `app`, hold rules, and have no vars or views. `desk`, `eye`, `saved` and `navigation` hold the state, and `app` is the top view. Styles and tests sit beside the files that they're for.
+It's all in site/src. The files named above, apart from `app`, hold rules, and have no vars or views. `desk`, `drawer`, `eye`, `projector`, `saved` and `navigation` hold the state, and `app` is the top view. Styles and tests sit beside the files that they're for.
 
 It uses Stet's look, icons, tabs, dialogs, tooltips, shortcuts, data table and undo, and the divider from extra/panes for the edges between holds. It leaves out these parts:
 
 - `Panes` itself sizes things in pixels, and a hold has to be whole frames.
 - widgets/range_slider has two thumbs, and a chart has up to seven ticks that push each other.
 - extra/sortable reorders things, and drawings never change their order.
-- A toast goes away, and the checker's notes have to stay while you compare.
+- A toast goes away, and the checker's notes have to stay while you compare. A warning about saved work also has to stay just as long as it's true, so it's the look's `alert`.
+- The logbook is in a `storage.slot`, but the charts are in plain `Storage`, with a key for each shot. One slot would lose them all to one damaged text, slots can't be kept in a list, and `storage.records` loads and saves a moment late.
