@@ -106,7 +106,9 @@ fn present() {
   Window.scroll_into_view("stage")
 }
 
-fn first_showing() -> Showing { if @attempt.is_handed_in { :both } else { :original } }
+fn first_showing() -> Showing {
+  if @attempt.is_handed_in { :both } else { :original }
+}
 
 fn with_drag(take shown: Attempt) -> Attempt {
   if @dragged is some(change) { shown.apply(change) }

@@ -121,7 +121,9 @@ pub fn answer(tab: BrowserTab, is_right: Bool) {
 }
 
 // The apprentice's chart, and after a hand-in its stamp and the original's chart.
-pub fn open_chart(tab: BrowserTab) -> List<Text> { tab.texts(css(".stamp, .editor .name, .total, .answer")) }
+pub fn open_chart(tab: BrowserTab) -> List<Text> {
+  tab.texts(css(".stamp, .editor .name, .total, .answer"))
+}
 
 pub fn shot_button(number: Int) -> Text { css("nav button:nth-child({number})") }
 

@@ -12,7 +12,14 @@ pub table Ease | motion: Str                                    | crowding: Str 
 }
 
 // Only a surprise shot has a `seed`, from which it can be made again.
-pub data Shot { title: Text, brief: Text, scene: Scene, ease: Ease, original: Chart, seed: Int? = none }
+pub data Shot {
+  title: Text,
+  brief: Text,
+  scene: Scene,
+  ease: Ease,
+  original: Chart,
+  seed: Int? = none,
+}
 
 // The set shots, from the easiest to the hardest.
 pub const reel: List<Shot> = [

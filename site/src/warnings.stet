@@ -11,7 +11,9 @@ pub view Warnings() {
   if saved.is_unreadable or not desk.unreadable_titles.is_empty() {
     <div class="alert warning" role="alert">
       <div>
-        if saved.is_unreadable { <p>"The saved logbook couldn't be read, so it starts empty."</p> }
+        if saved.is_unreadable {
+          <p>"The saved logbook couldn't be read, so it starts empty."</p>
+        }
         for title in desk.unreadable_titles {
           <p>"A saved chart couldn't be read, so “{title}” starts afresh."</p>
         }
