@@ -20,9 +20,27 @@ A drill for apprentice animators, named after the job of drawing the frames betw
 2. **Hand it in.** Your version is replayed in red pencil over the original. The checker names reversed easing, spacing that's too even, and wrong holds.
 3. **Train your eye.** Each fault leads to a round of ten pairs that differ in only that quality, at one of eight levels.
 
+A senior can time a shot of their own under **Set a shot,** and hand it out by link.
+
 The logbook lists your takes. The Help button has a primer on charts, and the keyboard's shortcuts.
 
 With "reduce motion" set, a motion starts only by Play, or by a shortcut that Help lists as playing something. Anything else that would start one leaves it paused at its start. That includes the Original, Mine and Both buttons, and coming back to a screen that was left playing.
+
+## Studio shots
+
+**Timing one.** A studio shot has a title of 1 to 40 characters, a hint of up to 200, one of the four scenes, 12 to 48 frames and 1 to 7 in-betweens. Spaces at the ends of the title and the hint are dropped. Changing the frames evens the holds, and changing the in-betweens evens the ticks too. The draft lasts until a reload, and never changes the desk or the logbook.
+
+"Copy link" copies a link and shows it. A shot that's outside the limits, or that an untouched chart would pass, gets none, and the page says why.
+
+**Receiving one.** Opening the link adds the shot to the end of the list, with an untouched chart, and opens it. It's then checked, logged and kept as a set shot is.
+
+- Two studio shots are the same just when their title, hint, scene and chart all match. A link to one that's listed opens it as it was left.
+- Its chart and best score are its own, whoever shares its title. The logbook puts " (studio)" after the title, and never counts it among the set shots passed.
+- If a link is cut short or garbled, or its shot breaks a rule, the page says "This link doesn't hold a whole shot." and changes nothing.
+- A link acts once, so a reload doesn't follow it again.
+- "Next shot" opens the next studio shot, or the surprise after the last.
+- "Remove this shot" asks first, drops the shot and its chart, and opens shot 1. Its takes stay in the logbook, so its mark comes back with its link.
+- Erasing the logbook clears studio shots' charts and scores, but keeps the shots.
 
 ## How the checker judges the ticks
 
@@ -30,13 +48,17 @@ A tick is *stray* if it's more than 5% from the original's. A *step* is the dist
 
 A tick's *pull* is how far it is past its even place, so ticks at 45, 75 and 92 have pulls of 20, 25 and 17.
 
-- Easing is **reversed** if some tick is stray, and the ticks are pulled from even spacing the opposite way to the original's, at least a quarter as strongly. To measure that, multiply each pull by the original's and add them up. The sum has to be negative, and at least a quarter the size of the one that the original itself gets. The note says "Yours go the opposite way" only if every tick that has a pull in the original is pulled the other way. Otherwise it lists those that are.
-- Spacing is **too even** just when some tick is stray, the easing isn't reversed, and the chart's unevenness is less than three quarters of the original's. Exactly three quarters isn't too even.
+An original is *even* if none of its ticks is more than 5 points from its exact even place. Only a studio shot's can be.
+
+- Easing is **reversed** if some tick is stray, the original isn't even, and the ticks are pulled from even spacing the opposite way to the original's, at least a quarter as strongly. To measure that, multiply each pull by the original's and add them up. The sum has to be negative, and at least a quarter the size of the one that the original itself gets. The note says "Yours go the opposite way" only if every tick that has a pull in the original is pulled the other way. Otherwise it lists those that are.
+- Spacing is **too even** just when some tick is stray, the original isn't even, the easing isn't reversed, and the chart's unevenness is less than three quarters of the original's. Exactly three quarters isn't too even.
 - Stray ticks that are neither reversed nor too even are listed under **Ticks out of place,** and have no pairs of their own.
 
 A tick *jerks* if the step after it is more than 5 percentage points longer than the step before, where the original's isn't longer, or more than 5 shorter, where the original's isn't shorter. If no tick is stray, the worst jerk counts as one tick out of place, in the tally, the score and the logbook. That's the largest change, and the earliest on a tie. A chart with a stray tick isn't checked for jerks.
 
-The notes, the offer of pairs and new logbook entries all follow this, on set and surprise shots. A take that's already logged keeps the names that it was given.
+The notes, the offer of pairs and new logbook entries all follow this, on every shot. A take that's already logged keeps the names that it was given.
+
+On a studio shot, the notes say that the original's steps "grow", "shrink", "grow and then shrink", "shrink and then grow" or else "vary", in place of how it moves. Equal neighboring steps are ignored. A pass says only "Passed."
 
 ## What's kept in the browser
 
