@@ -60,9 +60,15 @@ pub fn check_chart(mine: Chart, original: Chart) -> Verdict {
   // Nobody whose ticks are all in place is told that they're reversed or too even.
   claim if is_spaced_right { not result.finds(:easing) and not result.finds(:spacing) }
 
+  // Nor is anyone whose original has no easing to speak of.
+  claim if is_even(original) { not result.finds(:easing) and not result.finds(:spacing) }
+
   spec strength = pull_along(original, original)
   claim result.finds(:easing)
-    == (not is_spaced_right and strength > 0 and 4 * pull_along(mine, original) <= -strength)
+    == (not is_spaced_right
+      and not is_even(original)
+      and strength > 0
+      and 4 * pull_along(mine, original) <= -strength)
 
   spec in_betweens = range_list(1, mine.drawings() - 1)
   claim result.opposed_ticks == in_betweens.filter(i => is_opposed(mine, original, i))
@@ -71,6 +77,7 @@ pub fn check_chart(mine: Chart, original: Chart) -> Verdict {
 
   claim result.finds(:spacing)
     == (not is_spaced_right
+      and not is_even(original)
       and not result.finds(:easing)
       and 4 * unevenness(mine) < 3 * unevenness(original))
 
@@ -87,7 +94,8 @@ pub fn check_chart(mine: Chart, original: Chart) -> Verdict {
   prove range_list(0, last + 1) == [0] + range_list(1, last) + [last]
 
   is_off = not stray_ticks.is_empty()
-  is_reversed = is_off and eases_against(mine, original)
+  misses_easing = is_off and has_easing(original)
+  is_reversed = misses_easing and eases_against(mine, original)
   Verdict {
     drawings: mine.drawings(),
     stray_ticks,
@@ -96,7 +104,7 @@ pub fn check_chart(mine: Chart, original: Chart) -> Verdict {
     opposed_ticks: opposed_ticks(mine, original),
     opposes_every_pull: opposes_every_pull(mine, original),
     is_reversed,
-    is_too_even: is_off and not is_reversed and is_much_evener(mine, original),
+    is_too_even: misses_easing and not is_reversed and is_much_evener(mine, original),
   }
 }
 
@@ -197,6 +205,22 @@ fn measure_pull(chart: Chart, drawing: Int) -> Int {
   chart.ticks[drawing] * (chart.drawings() - 1) - drawing * travel
 }
 
+fn has_easing(original: Chart) -> Bool {
+  claim result == not is_even(original)
+
+  steps = original.drawings() - 1
+  for drawing in 1..steps {
+    if measure_pull(original, drawing).abs() > tolerance * steps { return true }
+  }
+
+  false
+}
+
+// Whether no tick is more than 5 points from its exact even place.
+spec fn is_even(chart: Chart) -> Bool {
+  every i in 1..chart.drawings() - 1 { pull(chart, i).abs() <= 50 * (chart.drawings() - 1) }
+}
+
 fn pulls_against(mine: Chart, original: Chart, drawing: Int) -> Bool {
   (got, wanted) = (measure_pull(mine, drawing), measure_pull(original, drawing))
   if wanted > 0 { got < 0 } else { wanted < 0 and got > 0 }
@@ -264,10 +288,11 @@ pub proof fn reversed_has_an_opposed_tick(mine: Chart, original: Chart) {
   }
 }
 
-// A stray chart is always caught if every tick is on the wrong side, at least a quarter as far out.
+// Unless the original is even, a stray chart is always caught if every tick is on the wrong side,
+// at least a quarter as far out.
 pub proof fn all_on_the_wrong_side_is_reversed(mine: Chart, original: Chart) {
   require mine.fits(original)
-  require any i in 1..original.drawings() - 1 { pull(original, i) != 0 }
+  require not is_even(original)
   require every i in 1..original.drawings() - 1 { opposes(pull(mine, i), pull(original, i)) }
 
   spec verdict = check_chart(mine, original)

@@ -1,4 +1,5 @@
 import ./shots { reel }
+import ./surprise { surprise_shot }
 
 const holds = [6, 3, 3, 3, 9]
 
@@ -32,8 +33,27 @@ test "ticks that are pulled both ways are reversed only if the wrong way wins" {
 test "a chart that's in place isn't reversed, and an even original has no easing to reverse" {
   mine = Chart.written([23, 48, 73], holds)
   expect check_chart(mine, Chart.written([27, 52, 77], holds)).faults() == []
-  expect check_chart(mine, Chart.written([27, 54, 77], holds)).faults() == [:easing]
+  expect check_chart(mine, Chart.written([27, 54, 77], holds)).faults() == []
+  expect check_chart(mine, Chart.written([27, 56, 77], holds)).faults() == [:easing]
   expect check_chart(reel[0].original, Chart.written([25, 50, 75], holds)).faults() == []
+}
+
+// The exact even places are 33⅓ and 66⅔, so 28 and 72 are over 5 points out, and 38 and 62 aren't.
+test "against an even original, stray ticks are only out of place" {
+  (original, mine, faults) = each<(List<Int>, List<Int>, List<Quality>)>(
+    ([38, 62], [20, 80], []),
+    ([38, 62], [32, 68], []),
+    ([29, 71], [35, 66], []),
+    ([39, 62], [20, 80], [:easing]),
+    ([28, 67], [40, 67], [:easing]),
+    ([33, 72], [33, 66], [:spacing]),
+  )
+  verdict = check_chart(Chart.written(mine, [3, 3, 3, 3]), Chart.written(original, [3, 3, 3, 3]))
+  expect verdict.faults() == faults and verdict.has_ticks_out_of_place() == faults.is_empty()
+}
+
+test "no set or surprise shot is even, so that rule never changes how one is judged" (seed: Int) {
+  expect (reel + [surprise_shot(seed)]).all(shot => has_easing(shot.original))
 }
 
 // The original's unevenness is 48. These charts have 34, 36 and 36.
