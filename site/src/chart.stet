@@ -1,5 +1,6 @@
 // A timing chart says how far each drawing has moved, and how many frames it holds. Drawing 0 is
 // key pose A, the last drawing is key pose B, and the rest are the in-betweens.
+import bytes { Bytes }
 import json { Json }
 import ./marks
 
@@ -16,6 +17,7 @@ pub type Chart { pub readonly ticks: List<Int>, pub readonly edges: List<Int> }
 
 // Reading a chart checks those claims.
 pub Chart is Json
+pub Chart is Bytes
 
 pub fn Chart.new(take ticks: List<Int>, take edges: List<Int>) -> Chart {
   require marks.are_spread(ticks, percent) and ticks[ticks.size - 1] == travel

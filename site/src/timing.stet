@@ -1,6 +1,7 @@
 // A shot as a senior has timed it, and the limits that it has to keep to be handed out.
+import bytes { Bytes }
 import unicode
-import ./chart { Chart }
+import ./chart { Chart, percent }
 import ./checker { check_chart }
 import ./shots { Scene }
 
@@ -11,6 +12,7 @@ pub const most_frames = 48
 pub const most_in_betweens = 7
 
 pub data Timing { title: Text, hint: Text, scene: Scene, chart: Chart }
+pub Timing is Bytes
 
 // A reason why a shot gets no link.
 pub table Flaw | reason: Str {
@@ -19,6 +21,7 @@ pub table Flaw | reason: Str {
   long_hint    | "Its hint has more than 200 characters."
   loose_ends   | "Its title or its hint begins or ends with a space."
   wrong_size   | "It needs 12 to 48 frames, and 1 to 7 in-betweens."
+  part_percent | "Its ticks have to be in whole percents."
   too_easy     | "An untouched chart would pass it, so move a tick further or change a hold."
 }
 
@@ -36,6 +39,7 @@ fn Timing.has(self, flaw: Flaw) -> Bool {
     :long_hint => unicode.grapheme_count(@hint) > longest_hint
     :loose_ends => unicode.trim(@title) != @title or unicode.trim(@hint) != @hint
     :wrong_size => not has_right_size(@chart)
+    :part_percent => @chart.ticks.any(tick => tick % percent != 0)
     :too_easy => has_right_size(@chart) and check_chart(@chart.evened(), @chart).passes()
   }
 }
@@ -52,5 +56,6 @@ pub spec fn keeps_the_limits(timing: Timing) -> Bool {
     and unicode.trim(timing.hint) == timing.hint
     and 12 <= timing.chart.frames() <= 48
     and 3 <= timing.chart.drawings() <= 9
+    and (every tick in timing.chart.ticks { tick % 10 == 0 })
     and not check_chart(timing.chart.evened(), timing.chart).passes()
 }
