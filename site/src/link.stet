@@ -32,3 +32,44 @@ fn encode(timing: Timing) -> Text {
 }
 
 fn seal(body: Str) -> Text { "{body}.{codec.hex(crc.crc32(0, body).be_bytes())}" }
+
+spec fn is_sealed(code: [u8]) -> Bool {
+  end = code.size - 9
+  end >= 0
+    and code[end] == '.'
+    and codec.hex_decoded(code[end + 1..]) is some(sum)
+    and sum.be32(0) == crc.crc32_of(0, code[..end])
+    and code[end + 1..] == codec.hex_of(crc.crc32_of(0, code[..end]).be_bytes())
+}
+
+// A link that's cut short, anywhere, opens nothing.
+pub proof fn cut_short_is_refused(code: Str, shorter: Str) {
+  require timing_in(code) is not none
+  require shorter.size < code.size and shorter.bytes == code.bytes[..shorter.size]
+
+  claim timing_in(shorter) is none
+}
+
+// Nor does one in which any one byte has been changed.
+pub proof fn one_change_is_refused(code: Str, changed: Str, at: Int, byte: u8) {
+  require timing_in(code) is not none
+  require 0 <= at < code.size and byte != code[at]
+  require changed.bytes == code.bytes.with_item_at(at, byte)
+
+  claim timing_in(changed) is none
+
+  // If both were whole, they'd have the same checksum, or else the same body.
+  if timing_in(changed) is not none {
+    end = code.size - seal_size
+    body = code.bytes[..end]
+    prove is_sealed(code) and is_sealed(changed)
+    if at < end {
+      prove changed.bytes[..end] == body.with_item_at(at, byte)
+      prove changed.bytes[end + 1..] == code.bytes[end + 1..]
+      prove crc.crc32_of(0, changed.bytes[..end]) == crc.crc32_of(0, body)
+      crc.crc32_shows_change(0, body, at, byte)
+    } else {
+      prove changed.bytes[..end] == body
+    }
+  }
+}
