@@ -3,6 +3,7 @@
 import bytes
 import codec
 import crc
+import ./shots { Shot }
 import ./timing { Timing, keeps_the_limits }
 
 // The dot and eight hex digits.
@@ -17,7 +18,21 @@ pub fn code_for(timing: Timing) -> Text? {
 }
 
 // Returns none if the code isn't whole, or its shot has a flaw.
-pub fn timing_in(code: Str) -> Timing? {
+pub fn shot_in(code: Str) -> Shot? {
+  claim match result {
+    none => timing_in(code) is none
+    some(shot) => shot.code == code and timing_in(code) == timing_of(shot)
+  }
+
+  Timing { title, hint, scene, chart } = try timing_in(code)
+  Shot { title, brief: hint, scene, ease: none, original: chart, code }
+}
+
+spec fn timing_of(shot: Shot) -> Timing {
+  Timing { title: shot.title, hint: shot.brief, scene: shot.scene, chart: shot.original }
+}
+
+fn timing_in(code: Str) -> Timing? {
   // A shot has just one code, so two codes are the same just when their shots are.
   claim if result is some(timing) { keeps_the_limits(timing) and code == encode(timing) }
 

@@ -43,7 +43,10 @@ view Corrections(verdict: Verdict) {
       <p class="remark"><b>"{remark.title}."</b>" {remark.detail}"</p>
     }
     if verdict.passes() {
-      <p class="remark"><b>"Passed."</b>" It {desk.shot.ease.motion}, just as it should."</p>
+      <p class="remark">
+        <b>"Passed."</b>
+        if desk.shot.ease is some(ease) { " It {ease.motion}, just as it should." }
+      </p>
     }
   </section>
 }

@@ -1,6 +1,7 @@
 // Puts the checker's verdict into words.
-import ./chart { percent }
+import ./chart { Chart, percent }
 import ./checker { Slip, Verdict }
+import ./marks
 import ./quality { Quality }
 import ./shots { Shot }
 
@@ -20,7 +21,7 @@ pub fn remarks_on(verdict: Verdict, shot: Shot) -> List<Remark> {
     == (any remark in result { remark.title == "Ticks out of place" })
 
   var remarks = List<Remark>()
-  eased = "The original {shot.ease.motion}, so its ticks crowd {shot.ease.crowding}."
+  eased = describe_original(shot)
   if verdict.finds(:easing) {
     remarks.push(Remark {
       title: Quality.easing.mistake,
@@ -43,6 +44,23 @@ pub fn remarks_on(verdict: Verdict, shot: Shot) -> List<Remark> {
   }
 
   remarks
+}
+
+fn describe_original(shot: Shot) -> Text {
+  ease = shot.ease else return "The original's steps {describe_steps(shot.original)}."
+  "The original {ease.motion}, so its ticks crowd {ease.crowding}."
+}
+
+fn describe_steps(chart: Chart) -> Text {
+  steps = marks.gaps(chart.ticks)
+  var trends = List<Text>()
+  for i in 1..steps.size {
+    if steps[i] == steps[i - 1] { continue }
+    trend = if steps[i] > steps[i - 1] { "grow" } else { "shrink" }
+    if trends.last() != trend { trends.push(trend) }
+  }
+
+  if 1 <= trends.size <= 2 { trends.join(" and then ") } else { "vary" }
 }
 
 // Reversed easing always has at least one such tick.

@@ -1,16 +1,19 @@
 import random
 import ./chart { Chart }
 import ./checker { check_chart }
+import ./link { received }
 import ./shots { reel }
 import ./surprise { surprise_shot }
+import ./timing { Timing, cut_12 }
 
 fn set_shot(title: Str) -> Shot {
   reel.first_where(shot => shot.title == title) else panic("no set shot has that title")
 }
 
 // The score, the ticks in place and the notes, for these ticks with the original's holds.
-fn marked(title: Str, ticks: [Int]) -> (Int, Int, List<Text>) {
-  shot = set_shot(title)
+fn marked(title: Str, ticks: [Int]) -> (Int, Int, List<Text>) { marked_on(set_shot(title), ticks) }
+
+fn marked_on(shot: Shot, ticks: [Int]) -> (Int, Int, List<Text>) {
   verdict = check_chart(Chart.written(ticks, shot.original.holds()), shot.original)
   notes = remarks_on(verdict, shot).map(remark => "{remark.title}. {remark.detail}")
   (verdict.score(), verdict.ticks_in_place(), notes)
@@ -89,4 +92,38 @@ test "a note on reversed easing blames just the ticks that are pulled the other 
         == pulled.filter(i => side(mine, i) == -side(shot.original, i))
     }
   }
+}
+
+fn studio_shot(ticks: [Int], holds: [Int]) -> Shot {
+  received(Timing { ..cut_12, chart: Chart.written(ticks, holds) })
+}
+
+test "against an even original, stray ticks are listed, and one point further they're reversed" {
+  expect marked_on(studio_shot([33, 67], [7, 3, 3, 7]), [40, 60])
+    == (66, 0, ["Ticks out of place. Tick 1 is 7% too near B. Tick 2 is 7% too near A."])
+  expect marked_on(studio_shot([55], [5, 2, 5]), [40])
+    == (75, 0, ["Ticks out of place. Tick 1 is 15% too near A."])
+  expect marked_on(studio_shot([56], [5, 2, 5]), [40])
+    == (75, 0, ["Reversed easing. The original's steps shrink. Yours go the opposite way."])
+}
+
+test "the notes on a studio shot tell of its steps, and ignore those that are equal" {
+  (ticks, shape) = each<(List<Int>, Text)>(
+    ([10, 20, 60, 90], "grow and then shrink"),
+    ([10, 40, 50, 90], "vary"),
+    ([10, 20, 40, 60], "grow"),
+    ([40, 60, 80, 90], "shrink"),
+    ([35, 45, 55, 65], "shrink and then grow"),
+    ([5, 35, 65, 95], "grow and then shrink"),
+    ([40, 50, 60, 90], "vary"),
+  )
+  (_, _, notes) = marked_on(studio_shot(ticks, [6, 2, 2, 2, 2, 10]), [20, 40, 60, 80])
+  expect notes == [
+    "Spacing too even. The original's steps {shape}. Yours are too alike, which looks mechanical.",
+  ]
+}
+
+test "even ticks score 70% on two studio shots that each have one of them in place" {
+  shot = studio_shot(each([10, 20, 60, 90], [10, 40, 50, 90]), [6, 2, 2, 2, 2, 10])
+  expect marked_on(shot, [20, 40, 60, 80]).0 == 70
 }

@@ -11,15 +11,19 @@ pub table Ease | motion: Str                                    | crowding: Str 
   slow_middle  | "is fast at both ends and hangs in the middle" | "toward the middle"
 }
 
-// Only a surprise shot has a `seed`, from which it can be made again.
+// Only a surprise shot has a `seed`, and only a studio shot a `code`, from which it can be made
+// again. A studio shot has no `ease`, since its chart may have any shape.
 pub data Shot {
   title: Text,
   brief: Text,
   scene: Scene,
-  ease: Ease,
+  ease: Ease?,
   original: Chart,
   seed: Int? = none,
+  code: Text? = none,
 }
+
+pub fn Shot.is_studio(self) -> Bool { @code is not none }
 
 // The set shots, from the easiest to the hardest.
 pub const reel: List<Shot> = [

@@ -5,7 +5,8 @@ import ./surprise { surprise_shot }
 fn has_its_ease(shot: Shot) -> Bool {
   gaps = marks.gaps(shot.original.ticks)
   (first, middle, last) = (gaps[0], gaps[gaps.size / 2], gaps[gaps.size - 1])
-  match shot.ease {
+  ease = shot.ease else return false
+  match ease {
     :slow_out => first < middle < last
     :slow_in => last < middle < first
     :slow_ends => middle > max(first, last)
