@@ -88,7 +88,7 @@ pub fn hand_in() {
   var changed = copy @attempt
   checked = changed.hand_in() else return
   keep(changed)
-  saved.add_take(Take(@shot.title, checked))
+  saved.add_take(Take(@shot, checked))
   @history.clear()
   present()
 }

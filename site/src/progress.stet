@@ -2,21 +2,23 @@
 import json { Json }
 import ./checker { Verdict }
 import ./quality { Quality }
-import ./shots { reel }
+import ./shots { Shot, reel }
 import ./staircase { Staircase }
 
-// One hand-in. `shot` is the shot's title.
+// One hand-in. `shot` is what the logbook calls the shot, and `code` tells studio shots apart.
 pub data Take {
   shot: Text,
   score: Int,
   faults: List<Quality>,
   has_ticks_out_of_place: Bool = false,
+  code: Text? = none,
 }
 
 pub Take is Json
 
-pub fn Take.new(shot: Str, verdict: Verdict) -> Take {
-  claim result.shot == shot and result.score == verdict.score()
+pub fn Take.new(shot: Shot, verdict: Verdict) -> Take {
+  claim result.shot == (if shot.code is none { shot.title } else { "{shot.title} (studio)" })
+  claim result.code == shot.code and result.is_of(shot) and result.score == verdict.score()
   claim every quality: Quality { result.faults.has(quality) == verdict.finds(quality) }
   claim result.has_ticks_out_of_place == verdict.has_ticks_out_of_place()
 
@@ -24,11 +26,17 @@ pub fn Take.new(shot: Str, verdict: Verdict) -> Take {
   claim (result.summary() == "Passed") == verdict.passes()
 
   Take {
-    shot,
+    shot: if shot.is_studio() { "{shot.title} (studio)" } else { shot.title },
     score: verdict.score(),
     faults: verdict.faults(),
     has_ticks_out_of_place: verdict.has_ticks_out_of_place(),
+    code: shot.code,
   }
+}
+
+// A studio shot is known by its code, and any other by its title.
+fn Take.is_of(self, shot: Shot) -> Bool {
+  @code == shot.code and (shot.is_studio() or @shot == shot.title)
 }
 
 pub fn Take.summary(self) -> Text {
@@ -79,22 +87,36 @@ pub fn Progress.add_take(edit self, handed_in: Take) {
   @takes.push(handed_in)
 }
 
-pub fn Progress.best_score(self, shot: Str) -> Int? {
+pub fn Progress.best_score(self, shot: Shot) -> Int? {
   claim match result {
-    none => every it in @takes { it.shot != shot }
-    some(best) => any it in @takes { it.shot == shot and it.score == best }
+    none => every it in @takes { not it.is_of(shot) }
+    some(best) => any it in @takes { it.is_of(shot) and it.score == best }
   }
 
   // A worse take never costs anyone their best score.
   claim every it in @takes {
-    if it.shot == shot { result is some(best) and best >= it.score }
+    if it.is_of(shot) { result is some(best) and best >= it.score }
   }
 
-  @takes.filter(it => it.shot == shot).map(it => it.score).max()
+  @takes.filter(it => it.is_of(shot)).map(it => it.score).max()
 }
 
-pub fn Progress.shots_passed(self) -> Int { reel.count(shot => @best_score(shot.title) == 100) }
+pub fn Progress.shots_passed(self) -> Int { reel.count(shot => @best_score(shot) == 100) }
 
 pub fn Progress.times_found(self, quality: Quality) -> Int {
   @takes.count(it => it.faults.has(quality))
+}
+
+// Whatever their titles, work on a studio shot never changes another shot's best score, and work on
+// another shot never changes its own.
+pub proof fn scores_stay_apart(
+  before: Progress,
+  after: Progress,
+  worked_on: Shot,
+  verdict: Verdict,
+  other: Shot,
+) {
+  require after.takes == before.takes + [Take(worked_on, verdict)] and worked_on.code != other.code
+
+  claim after.best_score(other) == before.best_score(other)
 }

@@ -21,7 +21,7 @@ pub view ShotList() {
         </span>
         <span class="name"><b>"{index + 1}"</b>" {shot.title}"</span>
         // The surprises share a title, so the best score under it may be another's.
-        if index < reel.size and saved.so_far.best_score(shot.title) is some(best) {
+        if index < reel.size and saved.so_far.best_score(shot) is some(best) {
           <span class="best" class.passed={best == 100}>
             if best == 100 { "OK" } else { "{best}%" }
           </span>
