@@ -16,9 +16,10 @@ pub table Showing | label: Str {
 // Something on the chart that can be dragged.
 pub type Mark = tick(drawing: Int) | edge(drawing: Int)
 
-live folders = drawer.folders(on.outside_change: if value == @shot_index { take_up_afresh() })
+live folders = drawer.folders(on.outside_change: if value == @open_name { take_up_afresh() })
 var history = History<Attempt>.new()
-pub var shot_index = drawer.last_opened()
+pub var open_name = drawer.last_opened()
+pub live shot_index = @folders.names.find(@open_name) else 0
 live attempt = @folders.attempts[@shot_index]
 
 // A drag is only laid over the attempt until it's dropped. So neighbors that it has pushed aside
@@ -51,8 +52,8 @@ pub live is_playing = @film.is_playing
 pub fn open_shot(index: Int) {
   cancel_drag()
   if index != @shot_index { @history.clear() }
-  @shot_index = index
-  drawer.note_opened(index)
+  @open_name = @folders.names[index]
+  drawer.note_opened(@open_name)
   present()
 }
 
@@ -67,8 +68,8 @@ fn keep(changed: Attempt) { @folders.put(@shot_index, changed) }
 // Leaves the desk as it is on a first visit.
 pub fn erase() {
   @folders.erase()
-  @shot_index = 0
-  drawer.note_opened(0)
+  @open_name = drawer.first_name
+  drawer.note_opened(@open_name)
   take_up_afresh()
 }
 

@@ -13,8 +13,8 @@ pub view DeskScreen() {
     <div class="paper light sheet">
       <Viewer/>
       // The editors start over for each shot, so that a drag can't carry over to another.
-      <TickEditor key={desk.shot_index}/>
-      <HoldEditor key={desk.shot_index}/>
+      <TickEditor key={desk.open_name}/>
+      <HoldEditor key={desk.open_name}/>
     </div>
     <Brief/>
     <div class="notes"><Notes/><Graph/></div>
