@@ -6,6 +6,7 @@ import ./navigation
 import ./progress { Take }
 import ./projector { Speed }
 import ./saved
+import ./shots { Shot }
 
 pub table Showing | label: Str {
   original        | "Original"
@@ -18,7 +19,7 @@ pub type Mark = tick(drawing: Int) | edge(drawing: Int)
 
 live folders = drawer.folders(on.outside_change: if value == @open_name { take_up_afresh() })
 var history = History<Attempt>.new()
-pub var open_name = drawer.last_opened()
+pub var open_name = drawer.last_opened(@folders.names)
 pub live shot_index = @folders.names.find(@open_name) else 0
 live attempt = @folders.attempts[@shot_index]
 
@@ -57,10 +58,13 @@ pub fn open_shot(index: Int) {
   present()
 }
 
-// After the set shots comes one surprise after another.
+pub fn receive(studio_shot: Shot) { open_shot(@folders.add(studio_shot)) }
+
+// After the set shots, or the studio shots, comes one surprise after another.
 pub fn open_next_shot() {
   if @shot_index == surprise_index and @is_handed_in { keep(drawer.new_surprise()) }
-  open_shot(min(@shot_index + 1, surprise_index))
+  is_last = @shot_index == surprise_index or @shot_index == @folders.names.size - 1
+  open_shot(if is_last { surprise_index } else { @shot_index + 1 })
 }
 
 fn keep(changed: Attempt) { @folders.put(@shot_index, changed) }

@@ -3,13 +3,14 @@
 import storage
 import ./attempt { Attempt }
 import ./sheet
+import ./shelf
 import ./shots { Shot, reel }
 import ./surprise { surprise_shot, surprise_title }
 
-// The surprise comes after the set shots.
+// The surprise comes after the set shots, and the studio shots after that.
 pub const surprise_index = reel.size
 
-// A shot's folder is named by its title.
+// The folders of these shots are named by their titles.
 const titles: List<Text> = reel.map(shot => shot.title) + [surprise_title]
 pub const first_name: Text = titles[0]
 
@@ -21,15 +22,38 @@ type Trouble = unreadable | unsaved
 
 fn Folder.is_stale(self) -> Bool { Storage.get(:local, key_of(@name)) != @text }
 
+fn saved_studio_names() -> List<Text> {
+  names = Storage.keys(:local).filter_map(key => key.strip_prefix("desk/").map(it => "{it}"))
+  names.filter(name => name.starts_with(shelf.prefix))
+}
+
+// The folder of every shot in the list. Those in `kept` aren't read again, and needn't be saved.
+fn read_folders(kept: [Folder]) -> List<Folder> {
+  var folders = List<Folder>()
+  for name in titles + shelf.in_order(saved_studio_names() + kept.map(it => it.name)) {
+    if kept.first_where(it => it.name == name) is some(folder) {
+      folders.push(folder)
+    } else if read_folder(name) is some(folder) {
+      folders.push(folder)
+    }
+  }
+
+  folders
+}
+
 // Returns none if there's no such shot.
 fn read_folder(name: Str) -> Folder? {
   text = Storage.get(:local, key_of(name))
     else return Folder { name, attempt: try first_attempt(name) }
-  shot = if name == surprise_title { sheet.surprise_in(text) } else { try set_shot(name) }
+  shot = if name == surprise_title { sheet.surprise_in(text) } else { try shot_named(name) }
   match sheet.from_text(shot, text) {
     some(attempt) => Folder { name, attempt, text }
     none => Folder { name, attempt: Attempt(shot), text, trouble: :unreadable }
   }
+}
+
+fn shot_named(name: Str) -> Shot? {
+  if name.starts_with(shelf.prefix) { shelf.shot_named(name) } else { set_shot(name) }
 }
 
 fn set_shot(name: Str) -> Shot? { reel.first_where(shot => shot.title == name) }
@@ -40,16 +64,16 @@ fn first_attempt(name: Str) -> Attempt? {
 
 pub fn new_surprise() -> Attempt { Attempt(surprise_shot(Random.below(1_000_000_000))) }
 
-pub fn last_opened() -> Text {
+pub fn last_opened(names: [Text]) -> Text {
   name = Storage.get(:local, "open_shot") else return first_name
-  if titles.has(name) { name } else { first_name }
+  if names.has(name) { name } else { first_name }
 }
 
 pub fn note_opened(name: Str) { _ = Storage.set(:local, "open_shot", name) }
 
 // `on.outside_change` is given the name of each folder that another tab has changed.
 pub helper folders(on.outside_change: Text) {
-  var all = titles.filter_map(name => read_folder(name))
+  var all = read_folders([])
 
   pub live names = @all.map(folder => folder.name)
   pub live attempts = @all.map(folder => folder.attempt)
@@ -72,10 +96,27 @@ pub helper folders(on.outside_change: Text) {
     save(index)
   }
 
+  // Puts a studio shot at the end of the list, unless it's there already, and returns its index.
+  pub fn add(shot: Shot) -> Int {
+    code = shot.code else panic("only a studio shot can be added")
+    catch_up()
+    index = @all.find_where(it => it.attempt.shot == shot) else @all.size
+    if index == @all.size {
+      @all.push(Folder { name: shelf.name_after(@names, code), attempt: Attempt(shot) })
+    }
+
+    if @all[index].text is none { save(index) }
+    index
+  }
+
+  // A studio shot's key keeps it in the list, so that's given an untouched chart.
   pub fn erase() {
     for name in titles { _ = Storage.set(:local, key_of(name), none) }
-    @all = titles.filter_map(name => read_folder(name))
-    save(surprise_index)
+    @all = read_folders(@all.filter(it => it.attempt.shot.is_studio() and not it.is_stale()))
+    for index in surprise_index..@all.size {
+      @all[index].attempt = Attempt(@all[index].attempt.shot)
+      save(index)
+    }
   }
 
   // Saves the fresh charts over the damaged ones, so that the next visit doesn't report them again.
@@ -96,16 +137,9 @@ pub helper folders(on.outside_change: Text) {
   fn catch_up() {
     before = copy @names
     kept = @all.filter(folder => not folder.is_stale())
-    @all = titles.filter_map(name => {
-      if kept.first_where(it => it.name == name) is some(folder) {
-        folder
-      } else {
-        read_folder(name)
-      }
-    })
-
+    @all = read_folders(kept)
     for name in before {
-      if not kept.any(it => it.name == name) { on.outside_change(name) }
+      if not (kept.any(it => it.name == name) and @names.has(name)) { on.outside_change(name) }
     }
   }
 

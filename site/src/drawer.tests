@@ -1,17 +1,11 @@
 import random
 import test_tabs { BrowserTab, css, open_blank_tab, open_tab }
 import ./helpers {
-  every_chart, hand_in, holds, set_holds, set_ticks, open_chart, shot_button, ticks,
+  every_chart, hand_in, holds, logbook, set_holds, set_ticks, open_chart, shot_button, ticks,
+  warnings,
 }
 
 with test_tabs
-
-fn logbook(tab: BrowserTab) -> List<Text> {
-  tab.click("Logbook")
-  rows = tab.texts(css("tbody tr:has(td + td)"))
-  tab.click("Rebuild a shot")
-  rows
-}
 
 // Hands in the first shot, moves a tick on the surprise, and leaves "The big drum" half done.
 fn work_on_three_shots(tab: BrowserTab) {
@@ -219,8 +213,6 @@ test "after erasing, neither Undo nor the overlay brings back the last apprentic
   expect ticks(tab) == [25, 50, 75] and tab.is_disabled("Undo")
   expect tab.count(css(".stamp, .original, .cel-pencil")) == 0
 }
-
-fn warnings(tab: BrowserTab) -> List<Text> { tab.texts(css(".alert p")) }
 
 fn damage(tab: BrowserTab, key: Str, sound: Str, damaged: Str) {
   text = tab.stored(:local, key) else panic("it wasn't saved")

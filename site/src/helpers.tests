@@ -1,5 +1,7 @@
 // Ways to read the page back, which the page tests share.
 import test_tabs { BrowserTab, css, wait }
+import ./link { code_of }
+import ./timing { Timing }
 
 // How far a ball has gone, in percent. Its transform begins "translate(X Y)", and X is 110 at key
 // pose A and 610 at key pose B.
@@ -128,8 +130,26 @@ pub fn open_chart(tab: BrowserTab) -> List<Text> {
 pub fn shot_button(number: Int) -> Text { css("nav button:nth-child({number})") }
 
 pub fn every_chart(tab: BrowserTab) -> List<List<Text>> {
-  List.filled_by(9, i => {
+  List.filled_by(tab.count(css("nav button")), i => {
     tab.click(shot_button(i + 1))
     open_chart(tab)
   })
 }
+
+pub fn logbook(tab: BrowserTab) -> List<Text> {
+  tab.click("Logbook")
+  rows = tab.texts(css("tbody tr:has(td + td)"))
+  tab.click("Rebuild a shot")
+  rows
+}
+
+pub fn warnings(tab: BrowserTab) -> List<Text> { tab.texts(css(".alert p")) }
+
+pub fn link_to(timing: Timing) -> Text { "/#{code_of(timing)}" }
+
+// The number, the title and any mark of each shot after the surprise.
+pub fn studio_shots(tab: BrowserTab) -> List<Text> {
+  tab.texts(css("nav button:nth-child(n + 10) :is(.name, .best)"))
+}
+
+pub fn open_shot_name(tab: BrowserTab) -> Text { tab.name_of(css("nav [aria-pressed=true]")) }

@@ -37,7 +37,7 @@ pub view Logbook() {
 action erase() {
   skip if running
 
-  detail = "Your scores will be forgotten, your eye's levels will start again, and every chart on the desk will be cleared."
+  detail = "Your scores will be forgotten, your eye's levels will start again, and every chart on the desk will be cleared. Studio shots stay in the list for the next apprentice, without their charts or scores."
   if await dialog.confirm(
     "Erase the logbook?",
     detail: detail,

@@ -1,8 +1,8 @@
 // The shots to choose from, each with a small picture.
 import ./cels { Cel }
 import ./desk
+import ./drawer { surprise_index }
 import ./saved
-import ./shots { reel }
 import ./stage { Stage }
 
 pub view ShotList() {
@@ -16,12 +16,12 @@ pub view ShotList() {
       >
         <span class="picture" aria-hidden="true">
           <Stage scene={shot.scene} label={shot.title}>
-            <Cel scene={shot.scene} distance={150 + index * 90} finish={:painted}/>
+            <Cel scene={shot.scene} distance={150 + index % 9 * 90} finish={:painted}/>
           </Stage>
         </span>
         <span class="name"><b>"{index + 1}"</b>" {shot.title}"</span>
         // The surprises share a title, so the best score under it may be another's.
-        if index < reel.size and saved.so_far.best_score(shot) is some(best) {
+        if index != surprise_index and saved.so_far.best_score(shot) is some(best) {
           <span class="best" class.passed={best == 100}>
             if best == 100 { "OK" } else { "{best}%" }
           </span>

@@ -1,5 +1,6 @@
-// Tells the apprentice about saved work that has been lost, or that would be.
+// Tells the apprentice about a broken link, and saved work that has been lost, or that would be.
 import ./desk
+import ./inbox
 import ./saved
 
 pub view Warnings() {
@@ -8,6 +9,12 @@ pub view Warnings() {
     desk.give_up_unreadable()
   }
 
+  if inbox.has_broken_link {
+    <div class="alert warning" role="alert">
+      <p>"This link doesn't hold a whole shot."</p>
+      <button class="small" on.click={inbox.dismiss()}>"Dismiss"</button>
+    </div>
+  }
   if saved.is_unreadable or not desk.unreadable_titles.is_empty() {
     <div class="alert warning" role="alert">
       <div>
