@@ -13,9 +13,11 @@ import ./saved
 import ./tool_button { ToolButton }
 import ./warnings { Warnings }
 
-// Nothing on any screen erases the logbook or the desk unless the apprentice has said yes.
+// Nothing on any screen erases the logbook or the desk, or removes a shot, unless the apprentice
+// has said yes.
 claim before saved.erase() { dialog.confirm returned true }
 claim before desk.erase() { dialog.confirm returned true }
+claim before desk.remove(_) { dialog.confirm returned true }
 
 view Page() {
   <div class="app dark" on.keydown={keys.press(event)}>
@@ -30,6 +32,7 @@ view Page() {
         }
       </tabs.Panel>
     </main>
+    <dialog.ConfirmDialog/>
     <Tooltips/>
   </div>
 }

@@ -77,10 +77,17 @@ pub fn erase() {
   take_up_afresh()
 }
 
+pub fn remove(studio_shot: Shot) {
+  @folders.remove(studio_shot)
+  @history.clear()
+  open_shot(0)
+}
+
 pub fn give_up_unreadable() { @folders.give_up_unreadable() }
 
-// The open attempt has been replaced, so neither Undo nor a drag may bring back the old one.
+// The open attempt has been replaced or removed, so neither Undo nor a drag may bring back the old one.
 fn take_up_afresh() {
+  if not @folders.names.has(@open_name) { @open_name = drawer.first_name }
   cancel_drag()
   @last_picked_up = none
   @history.clear()
@@ -93,7 +100,7 @@ pub fn hand_in() {
   var changed = copy @attempt
   checked = changed.hand_in() else return
   keep(changed)
-  saved.add_take(Take(@shot, checked))
+  saved.add_take(Take(changed.shot, checked))
   @history.clear()
   present()
 }

@@ -1,9 +1,11 @@
 // The screen where an apprentice watches a shot and rebuilds its chart.
+import widgets/dialog
 import ./desk
 import ./graph { Graph }
 import ./hold_editor { HoldEditor }
 import ./notes { Notes }
 import ./shot_list { ShotList }
+import ./shots { Shot }
 import ./tick_editor { TickEditor }
 import ./viewer { Viewer }
 
@@ -28,5 +30,22 @@ view Brief() {
     <p class="eyebrow">"{@original.frames()} frames · {@original.drawings() - 2} in-betweens"</p>
     <h2>{desk.shot.title}</h2>
     <p class="muted">{desk.shot.brief}</p>
+    if desk.shot.is_studio() {
+      <button class="small" on.click={remove(desk.shot)}>"Remove this shot"</button>
+    }
   </header>
+}
+
+action remove(shot: Shot) {
+  skip if running
+
+  if await dialog.confirm(
+    "Remove “{shot.title}”?",
+    detail: "The shot and your chart for it will be dropped. Its takes stay in the logbook.",
+    accept: "Remove",
+    is_destructive: true,
+  ) {
+    desk.remove(shot)
+    Window.focus("shot-1")
+  }
 }

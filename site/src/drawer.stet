@@ -71,7 +71,7 @@ pub fn last_opened(names: [Text]) -> Text {
 
 pub fn note_opened(name: Str) { _ = Storage.set(:local, "open_shot", name) }
 
-// `on.outside_change` is given the name of each folder that another tab has changed.
+// `on.outside_change` is given the name of each folder that another tab has changed or removed.
 pub helper folders(on.outside_change: Text) {
   var all = read_folders([])
 
@@ -87,7 +87,7 @@ pub helper folders(on.outside_change: Text) {
     folder = copy @all[index]
     if attempt == folder.attempt { return }
 
-    // Work on a surprise that another tab has just replaced mustn't overwrite the new one.
+    // Work on a shot that another tab has just replaced or removed mustn't bring it back.
     if folder.is_stale() and read_folder(folder.name)?.attempt.shot != folder.attempt.shot {
       return catch_up()
     }
@@ -107,6 +107,16 @@ pub helper folders(on.outside_change: Text) {
 
     if @all[index].text is none { save(index) }
     index
+  }
+
+  // Drops a studio shot, with every key that it has.
+  pub fn remove(shot: Shot) {
+    code = shot.code else panic("only a studio shot can be removed")
+    for name in saved_studio_names() {
+      if shelf.code_in(name) == code { _ = Storage.set(:local, key_of(name), none) }
+    }
+
+    @all.retain(folder => folder.attempt.shot != shot)
   }
 
   // A studio shot's key keeps it in the list, so that's given an untouched chart.

@@ -152,4 +152,8 @@ pub fn studio_shots(tab: BrowserTab) -> List<Text> {
   tab.texts(css("nav button:nth-child(n + 10) :is(.name, .best)"))
 }
 
+pub fn remove_open_shot(tab: BrowserTab) {
+  for label in ["Remove this shot", "Remove"] { tab.click(label) }
+}
+
 pub fn open_shot_name(tab: BrowserTab) -> Text { tab.name_of(css("nav [aria-pressed=true]")) }

@@ -30,7 +30,6 @@ pub view Logbook() {
       for quality in Quality.all { <Habit quality={quality}/> }
     </div>
     <Entries entries={@entries}/>
-    <dialog.ConfirmDialog/>
   </div>
 }
 

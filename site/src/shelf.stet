@@ -39,4 +39,5 @@ pub fn in_order(names: [Text]) -> List<Text> {
 
 expect in_order(["studio/10/a", "The big drum", "studio/9/c", "studio/9/b", "studio/11/b"])
   == ["studio/9/b", "studio/9/c", "studio/10/a"]
+
 expect name_after(["The big drum", "studio/10/a", "studio/9/b"], "c") == "studio/11/c"

@@ -9,6 +9,7 @@ pub view ShotList() {
   <nav aria-label="Shots">
     for index, shot in desk.all_shots key index {
       <button
+        id="shot-{index + 1}"
         class="plain"
         aria-label="Shot {index + 1}: {shot.title}"
         aria-pressed={index == desk.shot_index}
