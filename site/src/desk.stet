@@ -43,7 +43,9 @@ pub live is_handed_in = @current.is_handed_in
 pub live can_undo = @history.can_undo()
 pub live can_redo = @history.can_redo()
 pub live unreadable_titles = @folders.unreadable_titles
+pub live has_lost_shot = @folders.has_lost_shot
 pub live has_unsaved = @folders.has_unsaved
+pub live has_unsaved_shot = @folders.has_unsaved_shot
 
 live film = projector.projector(@shot.original.frames(), @speed, navigation.screen == :desk)
 

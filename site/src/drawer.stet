@@ -22,9 +22,17 @@ type Trouble = unreadable | unsaved
 
 fn Folder.is_stale(self) -> Bool { Storage.get(:local, key_of(@name)) != @text }
 
+// A studio shot is in no other list until its folder has been saved.
+fn Folder.is_unsaved_shot(self) -> Bool { @attempt.shot.is_studio() and @text is none }
+
 fn saved_studio_names() -> List<Text> {
   names = Storage.keys(:local).filter_map(key => key.strip_prefix("desk/").map(it => "{it}"))
   names.filter(name => name.starts_with(shelf.prefix))
+}
+
+// The names that no longer say which shot they're for.
+fn damaged_names() -> List<Text> {
+  saved_studio_names().filter(name => shelf.shot_named(name) is none)
 }
 
 // The folder of every shot in the list. Those in `kept` aren't read again, and needn't be saved.
@@ -81,7 +89,10 @@ pub helper folders(on.outside_change: Text) {
   pub live unreadable_titles =
     @all.filter(it => it.trouble == :unreadable).map(it => it.attempt.shot.title)
 
-  pub live has_unsaved = @all.any(folder => folder.trouble == :unsaved)
+  pub var has_lost_shot = not damaged_names().is_empty()
+
+  pub live has_unsaved = @all.any(it => it.trouble == :unsaved and not it.is_unsaved_shot())
+  pub live has_unsaved_shot = @all.any(folder => folder.is_unsaved_shot())
 
   pub fn put(index: Int, attempt: Attempt) {
     folder = copy @all[index]
@@ -123,6 +134,7 @@ pub helper folders(on.outside_change: Text) {
   pub fn erase() {
     for name in titles { _ = Storage.set(:local, key_of(name), none) }
     @all = read_folders(@all.filter(it => it.attempt.shot.is_studio() and not it.is_stale()))
+    give_up_lost_shots()
     for index in surprise_index..@all.size {
       @all[index].attempt = Attempt(@all[index].attempt.shot)
       save(index)
@@ -132,9 +144,15 @@ pub helper folders(on.outside_change: Text) {
   // Saves the fresh charts over the damaged ones, so that the next visit doesn't report them again.
   pub fn give_up_unreadable() {
     catch_up()
+    give_up_lost_shots()
     for index in 0..@all.size {
       if @all[index].trouble == :unreadable { save(index) }
     }
+  }
+
+  fn give_up_lost_shots() {
+    for name in damaged_names() { _ = Storage.set(:local, key_of(name), none) }
+    @has_lost_shot = false
   }
 
   fn save(index: Int) {
@@ -148,6 +166,7 @@ pub helper folders(on.outside_change: Text) {
     before = copy @names
     kept = @all.filter(folder => not folder.is_stale())
     @all = read_folders(kept)
+    @has_lost_shot = not damaged_names().is_empty()
     for name in before {
       if not (kept.any(it => it.name == name) and @names.has(name)) { on.outside_change(name) }
     }

@@ -1,7 +1,8 @@
+import random
 import test_tabs { BrowserTab, css, open_tab }
 import ./helpers {
-  every_chart, hand_in, link_to, logbook, open_shot_name, remove_open_shot, set_ticks, studio_shots,
-  ticks, warnings,
+  every_chart, hand_in, link_to, logbook, open_chart, open_shot_name, remove_open_shot, shot_button,
+  set_ticks, studio_shots, ticks, warnings,
 }
 import ./link { code_of }
 import ./timing { Timing, cut_12 }
@@ -92,4 +93,129 @@ test "a shot that two tabs have saved in two places is listed once, and removed 
   remove_open_shot(tab)
   tab.reload()
   expect studio_shots(tab) == []
+}
+
+test "two tabs each receive a shot, a third lists both, and damage to one costs only its chart" {
+  (one, two) = (open_tab("/"), open_tab("/"))
+  one.visit(link_to(cut_13))
+  two.visit(link_to(cut_12))
+  set_ticks(one, [13])
+  set_ticks(two, [12])
+  three = open_tab("/")
+  expect studio_shots(three) == ["10 Cut 13", "11 Cut 12"] and warnings(three) == []
+
+  text = three.stored(:local, key_at(1, cut_13)) else panic("it wasn't saved")
+  three.store(:local, key_at(1, cut_13), each<Text>("", text[..20], text.replace("18]", "19]")))
+  three.reload()
+  expect warnings(three) == ["A saved chart couldn't be read, so “Cut 13” starts afresh."]
+  expect open_shot_name(three) == "Shot 11: Cut 12" and ticks(three) == [12, 50, 75]
+  three.click("Shot 10: Cut 13")
+  expect ticks(three) == [25, 50, 75]
+  three.click("Dismiss")
+  three.reload()
+  expect warnings(three) == [] and studio_shots(three) == ["10 Cut 13", "11 Cut 12"]
+}
+
+test "two damaged charts are both reported, though their shots share a title" {
+  tab = open_tab("/")
+  tab.store(:local, key_at(1, cut_12), "\{")
+  tab.store(:local, key_at(2, Timing { ..cut_12, hint: "" }), "\{")
+  expect warnings(tab).size == 2
+}
+
+test "a shot whose own code is damaged is reported as lost, until that's dismissed or erased" {
+  tab = open_tab(link_to(cut_12))
+  set_ticks(tab, [12])
+  key = key_at(2, cut_13)
+  tab.store(:local, each<Text>(key[..key.size - 1], key.replace("/2/", "/x/")), "")
+  tab.reload()
+  expect warnings(tab)
+    == ["A saved studio shot couldn't be read. Open its link again to get it back."]
+  expect studio_shots(tab) == ["10 Cut 12"] and ticks(tab) == [12, 50, 75]
+
+  for label in each<List<Text>>(["Dismiss"], ["Logbook", "Erase the logbook", "Erase"]) {
+    tab.click(label)
+  }
+
+  expect warnings(tab) == []
+  tab.reload()
+  expect warnings(tab) == []
+}
+
+test "a shot that can't be saved stays in the list, with a warning until it is saved" {
+  tab = open_tab("/")
+  tab.set_storage_full(true)
+  tab.visit(link_to(cut_12))
+  set_ticks(tab, [30])
+  tab.hide()
+  tab.show()
+  expect open_shot_name(tab) == "Shot 10: Cut 12" and ticks(tab) == [30, 50, 75]
+  expect warnings(tab) == ["This browser couldn't save a studio shot, so a reload would lose it."]
+
+  tab.set_storage_full(false)
+  tab.visit(link_to(cut_12))
+  expect warnings(tab) == []
+  tab.reload()
+  expect open_shot_name(tab) == "Shot 10: Cut 12" and ticks(tab) == [30, 50, 75]
+}
+
+test "a tab that hasn't heard of a shot doesn't add it twice, and clears its chart on erasing" {
+  tab = open_tab("/")
+  sheet = `{"chart":{"ticks":[0,120,500,750,1000],"edges":[0,3,7,10,14,18]},"is_handed_in":false}`
+  tab.store(:local, key_at(4, cut_12), sheet, is_heard: false)
+  is_erased = each(false, true)
+  if is_erased {
+    for label in ["Logbook", "Erase the logbook", "Erase"] { tab.click(label) }
+  }
+
+  tab.visit(link_to(cut_12))
+  expect studio_shots(tab) == ["10 Cut 12"] and ticks(tab)[0] == (if is_erased { 25 } else { 12 })
+}
+
+// A plain model of one line of the list. The shots all have the title of the second set shot.
+data Line { hint: Text, chart: List<Text>, mark: Text }
+
+fn read_line(tab: BrowserTab, number: Int) -> Line {
+  tab.click(shot_button(number))
+  Line {
+    hint: tab.texts(css(".brief .muted")).join(""),
+    chart: open_chart(tab),
+    mark: tab.texts(css("nav [aria-pressed=true] .best")).join(""),
+  }
+}
+
+test "whichever tab adds, works on or removes a studio shot, no other chart or mark changes" {
+  set_time_limit(120s)
+  tabs = [open_tab("/"), open_tab("/")]
+  set_ticks(tabs[0], [20])
+  set_shots = [read_line(tabs[0], 1), read_line(tabs[0], 2)]
+  var rng = random.new(each(0..3)), lines = List<Line>(), marks = Map<Text, Text>()
+  for _ in 0..25 {
+    (tab, hint) = (tabs[rng.below(2)], ["one", "two", "three"][rng.below(3)])
+    tab.visit(link_to(Timing { ..cut_12, title: "The big drum", hint }))
+    if not lines.any(line => line.hint == hint) {
+      expect ticks(tab) == [25, 50, 75]
+      lines.push(Line { hint, chart: open_chart(tab), mark: marks.get(hint) else "" })
+    }
+
+    at = lines.find_where(line => line.hint == hint) else panic("it has just been added")
+    expect open_shot_name(tab) == "Shot {10 + at}: The big drum"
+    if rng.below(4) == 0 {
+      remove_open_shot(tab)
+      _ = lines.remove(at)
+    } else {
+      if tab.is_visible("Revise it") { tab.click("Revise it") }
+      tab.press_in("Tick {1 + rng.below(3)}", "shift+right")
+      tab.click(["Hand it in", "Hold A longer", "Hold B longer"][rng.below(3)])
+      lines[at] = read_line(tab, 10 + at)
+      marks[hint] = lines[at].mark
+    }
+
+    witness = tabs[rng.below(2)]
+    if rng.below(4) == 0 { witness.reload() }
+    expect List.filled_by(witness.count(css("nav button")) - 9, i => read_line(witness, 10 + i))
+      == lines
+  }
+
+  for tab in tabs { expect [read_line(tab, 1), read_line(tab, 2)] == set_shots }
 }

@@ -15,17 +15,26 @@ pub view Warnings() {
       <button class="small" on.click={inbox.dismiss()}>"Dismiss"</button>
     </div>
   }
-  if saved.is_unreadable or not desk.unreadable_titles.is_empty() {
+  if saved.is_unreadable or desk.has_lost_shot or not desk.unreadable_titles.is_empty() {
     <div class="alert warning" role="alert">
       <div>
         if saved.is_unreadable {
           <p>"The saved logbook couldn't be read, so it starts empty."</p>
         }
-        for title in desk.unreadable_titles {
+        if desk.has_lost_shot {
+          <p>"A saved studio shot couldn't be read. Open its link again to get it back."</p>
+        }
+        // Shots may share a title.
+        for i, title in desk.unreadable_titles key i {
           <p>"A saved chart couldn't be read, so “{title}” starts afresh."</p>
         }
       </div>
       <button class="small" on.click={dismiss()}>"Dismiss"</button>
+    </div>
+  }
+  if desk.has_unsaved_shot {
+    <div class="alert warning" role="alert">
+      <p>"This browser couldn't save a studio shot, so a reload would lose it."</p>
     </div>
   }
   if desk.has_unsaved {
