@@ -15,11 +15,11 @@ pub view DeskScreen() {
     <div class="paper light sheet">
       <Viewer/>
       // The editors start over for each shot, so that a drag can't carry over to another.
-      <TickEditor key={desk.open_name}/>
-      <HoldEditor key={desk.open_name}/>
+      <TickEditor bench={desk.bench} key={desk.open_name}/>
+      <HoldEditor bench={desk.bench} key={desk.open_name}/>
     </div>
     <Brief/>
-    <div class="notes"><Notes/><Graph/></div>
+    <div class="notes"><Notes/><Graph bench={desk.bench}/></div>
   </div>
 }
 

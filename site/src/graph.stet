@@ -1,9 +1,9 @@
 // Distance against time. Each drawing is a step, as high as its tick and as wide as its hold.
 import ./chart { Chart, travel }
-import ./desk
+import ./workbench { workbench }
 
-pub view Graph() {
-  live frames = desk.chart.frames()
+pub view Graph(bench: workbench) {
+  live frames = bench.chart.frames()
 
   <figure class="paper light">
     <div class="poses" aria-hidden="true"><b>"B"</b><b>"A"</b></div>
@@ -14,11 +14,11 @@ pub view Graph() {
       aria-label="Distance against time"
     >
       <path class="grid" d={List.filled_by(@frames + 1, frame => "M{frame} 0V{travel}").join("")}/>
-      if desk.frame >= 0 { <rect x={desk.frame} width="1" height={travel}/> }
-      if desk.is_handed_in {
-        <path class="original steps" d={steps(desk.shot.original)}/>
+      if bench.frame >= 0 { <rect x={bench.frame} width="1" height={travel}/> }
+      if bench.is_handed_in {
+        <path class="original steps" d={steps(bench.original)}/>
       }
-      <path class="mine steps" d={steps(desk.chart)}/>
+      <path class="mine steps" d={steps(bench.chart)}/>
     </svg>
     <figcaption>"Your distance over time. Steeper is faster."</figcaption>
   </figure>

@@ -3,11 +3,11 @@ import icons { Icon }
 import page
 import extra/panes/divider { Divider }
 import ./chart { percent }
-import ./desk
 import ./exposure { Exposure, share }
+import ./workbench { workbench }
 
-pub view HoldEditor() {
-  live holds = desk.chart.holds()
+pub view HoldEditor(bench: workbench) {
+  live holds = bench.chart.holds()
 
   <section class="editor" aria-label="Holds">
     <header>
@@ -17,42 +17,43 @@ pub view HoldEditor() {
         "{@holds.map(hold => "{hold}").join(" + ")} = " <b>"{@holds.sum()} frames"</b>
       </p>
     </header>
-    <Strip/>
+    <Strip bench={bench}/>
     <ol>
       for drawing, hold in @holds key drawing {
         <Stepper
+          bench={bench}
           drawing={drawing}
           hold={hold}
-          label={desk.chart.label(drawing)}
-          tick={desk.chart.ticks[drawing]}
+          label={bench.chart.label(drawing)}
+          tick={bench.chart.ticks[drawing]}
         />
       }
     </ol>
   </section>
 }
 
-view Strip() {
+view Strip(bench: workbench) {
   <div class="strip" id="strip">
-    if desk.is_handed_in { <Exposure class="original" chart={desk.shot.original}/> }
-    <Exposure chart={desk.chart}/>
-    if desk.frame >= 0 {
+    if bench.is_handed_in { <Exposure class="original" chart={bench.original}/> }
+    <Exposure chart={bench.chart}/>
+    if bench.frame >= 0 {
       <div
         class="playhead"
-        style.left="{share(desk.chart, desk.frame)}%"
-        style.width="{share(desk.chart, 1)}%"
+        style.left="{share(bench.chart, bench.frame)}%"
+        style.width="{share(bench.chart, 1)}%"
       ></div>
     }
-    if not desk.is_handed_in {
-      for drawing in 1..desk.chart.drawings() {
-        <Edge drawing={drawing} frame={desk.chart.edges[drawing]}/>
+    if not bench.is_handed_in {
+      for drawing in 1..bench.chart.drawings() {
+        <Edge bench={bench} drawing={drawing} frame={bench.chart.edges[drawing]}/>
       }
     }
   </div>
 }
 
 // The place in the strip where a drawing comes up. A Divider counts in pixels, and this in frames.
-view Edge(drawing: Int, frame: Int) {
-  live frames = desk.chart.frames()
+view Edge(bench: workbench, drawing: Int, frame: Int) {
+  live frames = bench.chart.frames()
   var frame_pixels = 30.0
   var grabbed_frame = 0
 
@@ -64,40 +65,40 @@ view Edge(drawing: Int, frame: Int) {
   }
 
   fn pick_up() {
-    desk.pick_up(:edge(drawing))
+    bench.pick_up(:edge(drawing))
     @grabbed_frame = frame
   }
 
   fn follow(pixels: Int) {
     moved = (F64(pixels) / @frame_pixels).round().to_int_clamped(-@frames, @frames)
-    desk.drag(:edge(drawing), @grabbed_frame + moved)
+    bench.drag(:edge(drawing), @grabbed_frame + moved)
   }
 
   <Divider
     class="edge"
-    style.left="{share(desk.chart, frame)}%"
-    label="Frames before drawing {desk.chart.label(drawing)}"
+    style.left="{share(bench.chart, frame)}%"
+    label="Frames before drawing {bench.chart.label(drawing)}"
     size={frame}
     least={drawing}
-    most={@frames - (desk.chart.drawings() - drawing)}
+    most={@frames - (bench.chart.drawings() - drawing)}
     step={@frame_pixels.round().to_int_clamped(1, 1000)}
     on.pointerdown={measure()}
     on.grab={pick_up()}
     on.move={follow(value)}
-    on.release={desk.drop(:edge(drawing))}
+    on.release={bench.drop(:edge(drawing))}
   />
 }
 
-view Stepper(drawing: Int, label: Str, tick: Int, hold: Int) {
-  live longest = desk.chart.frames() - (desk.chart.drawings() - 1)
+view Stepper(bench: workbench, drawing: Int, label: Str, tick: Int, hold: Int) {
+  live longest = bench.chart.frames() - (bench.chart.drawings() - 1)
 
   <li>
     <span class="name"><b>{label}</b>" at {tick / percent}%"</span>
     <button
       class="plain"
       aria-label="Hold {label} shorter"
-      disabled={desk.is_handed_in or hold == 1}
-      on.click={desk.make(:shorten(drawing))}
+      disabled={bench.is_handed_in or hold == 1}
+      on.click={bench.make(:shorten(drawing))}
     >
       <Icon name={icons.minus}/>
     </button>
@@ -105,13 +106,13 @@ view Stepper(drawing: Int, label: Str, tick: Int, hold: Int) {
     <button
       class="plain"
       aria-label="Hold {label} longer"
-      disabled={desk.is_handed_in or hold == @longest}
-      on.click={desk.make(:lengthen(drawing))}
+      disabled={bench.is_handed_in or hold == @longest}
+      on.click={bench.make(:lengthen(drawing))}
     >
       <Icon name={icons.plus}/>
     </button>
-    if desk.is_handed_in {
-      original = desk.shot.original
+    if bench.is_handed_in {
+      original = bench.original
       <span class="original answer">
         <span class="sr-only">"Original: "</span>
         "{original.ticks[drawing] / percent}% for "

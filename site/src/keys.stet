@@ -42,11 +42,11 @@ var listener = shortcuts.Listener()
 pub fn press(event: KeyEvent) {
   order = @listener.press(event, @commands) else return
   match order {
-    :pause_desk => desk.toggle_playing()
+    :pause_desk => desk.bench.toggle_playing()
     :show(showing) => desk.play_from_start(showing)
-    :step(direction) => desk.step_frame(direction)
-    :undo => desk.undo_change()
-    :redo => desk.redo_change()
+    :step(direction) => desk.bench.step_frame(direction)
+    :undo => desk.bench.undo_change()
+    :redo => desk.bench.redo_change()
     :pause_eye => eye.toggle_playing()
     :pick(clip) => eye.pick(clip)
   }

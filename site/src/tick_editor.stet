@@ -2,28 +2,28 @@
 import icons { Icon }
 import page
 import ./chart { percent, travel }
-import ./desk
 import ./figures { TickLine }
+import ./workbench { workbench }
 
-pub view TickEditor() {
+pub view TickEditor(bench: workbench) {
   // A handle that was removed in the middle of a drag never heard the drag end.
-  task forget_old_drag { call_off() }
+  task forget_old_drag { call_off(bench) }
 
   <section class="editor" aria-label="Spacing">
     <header>
       <h3>"Spacing"</h3>
-      if desk.is_handed_in {
+      if bench.is_handed_in {
         <p>"The original's chart is blue, and yours is red."</p>
       } else {
         <p>"Drag each tick to show how far its drawing has moved."</p>
       }
     </header>
-    if desk.is_handed_in { <OriginalTicks/> }
+    if bench.is_handed_in { <OriginalTicks bench={bench}/> }
     <div class="track" id="tick-track">
-      <TickLine chart={desk.chart}/>
+      <TickLine chart={bench.chart}/>
       <span class="key first" data-tip="Key poses never move">"A"<Icon name={icons.lock}/></span>
-      for drawing in 1..desk.chart.drawings() - 1 {
-        <Handle drawing={drawing} tick={desk.chart.ticks[drawing]}/>
+      for drawing in 1..bench.chart.drawings() - 1 {
+        <Handle bench={bench} drawing={drawing} tick={bench.chart.ticks[drawing]}/>
       }
       <span class="key last" data-tip="Key poses never move">"B"<Icon name={icons.lock}/></span>
     </div>
@@ -31,14 +31,12 @@ pub view TickEditor() {
 }
 
 // A thread joins each of the original's ticks to the apprentice's tick for the same drawing.
-view OriginalTicks() {
-  live original = desk.shot.original
-
+view OriginalTicks(bench: workbench) {
   <div class="track original">
-    <TickLine chart={@original}/>
+    <TickLine chart={bench.original}/>
     <svg class="threads" viewBox="0 0 {travel} 10" preserveAspectRatio="none" aria-hidden="true">
-      for drawing in 1..@original.drawings() - 1 {
-        <line x1={@original.ticks[drawing]} x2={desk.chart.ticks[drawing]} y2="10"/>
+      for drawing in 1..bench.original.drawings() - 1 {
+        <line x1={bench.original.ticks[drawing]} x2={bench.chart.ticks[drawing]} y2="10"/>
       }
     </svg>
   </div>
@@ -49,10 +47,10 @@ data Grab { pointer: Int, client_x: F64, tick: Int }
 // Only one tick is held at a time, so the handles share this.
 var grab: Grab? = none
 
-view Handle(drawing: Int, tick: Int) {
+view Handle(bench: workbench, drawing: Int, tick: Int) {
   fn pick_up(event: PointerEvent) {
     if event.button != 0 { return }
-    desk.pick_up(:tick(drawing))
+    bench.pick_up(:tick(drawing))
     @grab = Grab { pointer: event.id, client_x: event.client_x, tick }
   }
 
@@ -61,13 +59,13 @@ view Handle(drawing: Int, tick: Int) {
     if held.pointer != event.id { return }
     track = page.rect("#tick-track") else return
     moved = (100.0 * (event.client_x - held.client_x) / track.width).round()
-    desk.drag(:tick(drawing), held.tick + moved.to_int_clamped(-100, 100) * percent)
+    bench.drag(:tick(drawing), held.tick + moved.to_int_clamped(-100, 100) * percent)
   }
 
   fn let_go(event: PointerEvent) {
     if @grab?.pointer != event.id { return }
     @grab = none
-    desk.drop(:tick(drawing))
+    bench.drop(:tick(drawing))
   }
 
   fn nudge(event: KeyEvent) {
@@ -81,7 +79,7 @@ view Handle(drawing: Int, tick: Int) {
     }
 
     event.prevent_default()
-    desk.make(:move_tick(drawing, goal))
+    bench.make(:move_tick(drawing, goal))
   }
 
   <div
@@ -90,21 +88,21 @@ view Handle(drawing: Int, tick: Int) {
     style.left="{tick / percent}%"
     role="slider"
     tabindex="0"
-    aria-disabled={desk.is_handed_in}
+    aria-disabled={bench.is_handed_in}
     aria-label="Tick {drawing}"
     aria-valuenow={tick / percent}
     aria-valuetext="{tick / percent}% of the way to B"
     on.pointerdown={pick_up(event)}
     on.pointermove={follow(event)}
     on.pointerup={let_go(event)}
-    on.pointercancel={call_off()}
-    on.keydown={if event.key == "Escape" { call_off() } else { nudge(event) }}
+    on.pointercancel={call_off(bench)}
+    on.keydown={if event.key == "Escape" { call_off(bench) } else { nudge(event) }}
   >
     <b>"{drawing}"</b>
   </div>
 }
 
-fn call_off() {
+fn call_off(bench: workbench) {
   @grab = none
-  desk.cancel_drag()
+  bench.cancel_drag()
 }

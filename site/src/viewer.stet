@@ -6,23 +6,24 @@ import ./guide { Guide }
 import ./tool_button { ToolButton }
 import ./projector { Speed }
 import ./stage { Motion, Stage }
+import ./workbench { workbench }
 
 pub view Viewer() {
   live scene = desk.shot.scene
 
-  <PegBar/>
+  <PegBar bench={desk.bench}/>
   <Stage id="stage" scene={@scene} label={desk.shot.title}>
-    if desk.has_onion_skin and not desk.is_handed_in {
-      for drawing, tick in desk.chart.ticks key drawing {
+    if desk.bench.has_onion_skin and not desk.is_handed_in {
+      for drawing, tick in desk.bench.chart.ticks key drawing {
         <Cel scene={@scene} distance={tick} finish={:onion}/>
       }
     }
-    <Guide scene={@scene} chart={desk.chart}/>
+    <Guide scene={@scene} chart={desk.bench.chart}/>
     if desk.showing != :mine {
-      <Motion scene={@scene} chart={desk.shot.original} frame={desk.frame} finish={:painted}/>
+      <Motion scene={@scene} chart={desk.shot.original} frame={desk.bench.frame} finish={:painted}/>
     }
     if desk.showing != :original {
-      <Motion scene={@scene} chart={desk.chart} frame={desk.frame} finish={:pencil}/>
+      <Motion scene={@scene} chart={desk.bench.chart} frame={desk.bench.frame} finish={:pencil}/>
     }
   </Stage>
   if desk.verdict is some(verdict) {
@@ -31,12 +32,13 @@ pub view Viewer() {
     </p>
   }
   <div class="transport">
-    <Playback/>
-    if desk.is_handed_in { <FrameSteps/> } else { <Tools/> }
+    <Playback bench={desk.bench}/>
+    <Showings/>
+    if desk.is_handed_in { <FrameSteps/> } else { <Tools bench={desk.bench}/> }
   </div>
 }
 
-view PegBar() {
+view PegBar(bench: workbench) {
   <div class="pegs">
     <span></span>
     <svg viewBox="0 0 200 10" aria-hidden="true">
@@ -45,18 +47,14 @@ view PegBar() {
       <rect x="170" y="1" width="30" height="8" rx="4"/>
     </svg>
     <span class="counter">
-      if desk.frame < 0 {
-        "Ready"
-      } else {
-        "Frame {desk.frame + 1} / {desk.shot.original.frames()}"
-      }
+      if bench.frame < 0 { "Ready" } else { "Frame {bench.frame + 1} / {bench.original.frames()}" }
     </span>
   </div>
 }
 
-view Playback() {
-  <button class="small play" on.click={desk.toggle_playing()}>
-    if desk.is_playing {
+view Playback(bench: workbench) {
+  <button class="small play" on.click={bench.toggle_playing()}>
+    if bench.is_playing {
       <Icon name={icons.pause}/>"Pause"
     } else {
       <Icon name={icons.play}/>"Play"
@@ -64,11 +62,38 @@ view Playback() {
   </button>
   <div class="segmented" role="group" aria-label="Speed">
     for speed in Speed.all {
-      <button class="small" aria-pressed={speed == desk.speed} on.click={desk.set_speed(speed)}>
+      <button class="small" aria-pressed={speed == bench.speed} on.click={bench.set_speed(speed)}>
         {speed.label}
       </button>
     }
   </div>
+}
+
+view Tools(bench: workbench) {
+  <div class="tools">
+    <ToolButton
+      label="Onion skin"
+      icon={icons.layers}
+      aria-pressed={bench.has_onion_skin}
+      on.click={bench.toggle_onion_skin()}
+    />
+    <ToolButton
+      label="Undo"
+      icon={icons.undo_2}
+      disabled={not bench.can_undo}
+      on.click={bench.undo_change()}
+    />
+    <ToolButton
+      label="Redo"
+      icon={icons.redo_2}
+      disabled={not bench.can_redo}
+      on.click={bench.redo_change()}
+    />
+    <ToolButton label="Start over" icon={icons.eraser} on.click={bench.make(:start_over)}/>
+  </div>
+}
+
+view Showings() {
   <div class="segmented" role="group" aria-label="Show">
     for showing in Showing.all {
       if showing == :both and not desk.is_handed_in { continue }
@@ -79,33 +104,9 @@ view Playback() {
   </div>
 }
 
-view Tools() {
-  <div class="tools">
-    <ToolButton
-      label="Onion skin"
-      icon={icons.layers}
-      aria-pressed={desk.has_onion_skin}
-      on.click={desk.toggle_onion_skin()}
-    />
-    <ToolButton
-      label="Undo"
-      icon={icons.undo_2}
-      disabled={not desk.can_undo}
-      on.click={desk.undo_change()}
-    />
-    <ToolButton
-      label="Redo"
-      icon={icons.redo_2}
-      disabled={not desk.can_redo}
-      on.click={desk.redo_change()}
-    />
-    <ToolButton label="Start over" icon={icons.eraser} on.click={desk.make(:start_over)}/>
-  </div>
-}
-
 view FrameSteps() {
   <div class="tools">
-    <ToolButton label="Previous frame" icon={icons.step_back} on.click={desk.step_frame(-1)}/>
-    <ToolButton label="Next frame" icon={icons.step_forward} on.click={desk.step_frame(1)}/>
+    <ToolButton label="Previous frame" icon={icons.step_back} on.click={desk.bench.step_frame(-1)}/>
+    <ToolButton label="Next frame" icon={icons.step_forward} on.click={desk.bench.step_frame(1)}/>
   </div>
 }
