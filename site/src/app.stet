@@ -4,6 +4,7 @@ import widgets/tabs
 import widgets/tooltips { Tooltips }
 import ./desk
 import ./desk_screen { DeskScreen }
+import ./draft_screen { DraftScreen }
 import ./eye_screen { EyeScreen }
 import ./help { Help }
 import ./keys
@@ -29,6 +30,7 @@ view Page() {
           :desk => <DeskScreen/>
           :eye => <EyeScreen/>
           :logbook => <Logbook/>
+          :draft => <DraftScreen/>
         }
       </tabs.Panel>
     </main>

@@ -1,11 +1,12 @@
 // The keyboard's shortcuts.
 import widgets/shortcuts { Command }
 import ./desk { Showing }
+import ./draft
 import ./eye
 import ./navigation
 import ./round { Clip }
 
-pub type Order = pause_desk | show(Showing) | step(Int) | undo | redo | pause_eye | pick(Clip)
+pub type Order = pause_desk | show(Showing) | step(Int) | undo | redo | pause_eye | pick(Clip) | pause_draft | undo_draft | redo_draft
 
 const for_watching: List<Command<Order>> = [
   Command { id: :pause_desk, label: "Play or pause", keys: "p" },
@@ -30,11 +31,18 @@ const for_comparing: List<Command<Order>> = [
   Command { id: :pick(:second), label: "It's clip 2", keys: "2" },
 ]
 
+const for_timing: List<Command<Order>> = [
+  Command { id: :pause_draft, label: "Play or pause", keys: "p" },
+  Command { id: :undo_draft, label: "Undo", keys: "mod+z" },
+  Command { id: :redo_draft, label: "Redo", keys: "mod+shift+z" },
+]
+
 // The shortcuts that work now.
 pub live commands: List<Command<Order>> = match navigation.screen {
   :desk => for_watching + (if desk.is_handed_in { for_reviewing } else { for_editing })
   :eye => for_comparing
   :logbook => []
+  :draft => for_timing
 }
 
 var listener = shortcuts.Listener()
@@ -49,5 +57,8 @@ pub fn press(event: KeyEvent) {
     :redo => desk.bench.redo_change()
     :pause_eye => eye.toggle_playing()
     :pick(clip) => eye.pick(clip)
+    :pause_draft => draft.bench.toggle_playing()
+    :undo_draft => draft.bench.undo_change()
+    :redo_draft => draft.bench.redo_change()
   }
 }

@@ -1,7 +1,12 @@
 // The motions that an apprentice rebuilds.
 import ./chart { Chart }
 
-pub type Scene = temari | drum | cat | balloon
+pub table Scene | label: Str {
+  temari | "Temari ball"
+  drum | "Drum"
+  cat | "Beckoning cat"
+  balloon | "Paper balloon"
+}
 
 // The shape of a motion's spacing: how it looks on the screen, and where its ticks crowd together.
 pub table Ease | motion: Str                                    | crowding: Str {

@@ -1,10 +1,12 @@
-// The desk's stage, and the controls that play it.
+// The stage of the desk or the draft, and the controls that play it.
 import icons { Icon }
 import ./cels { Cel }
 import ./desk { Showing }
+import ./draft
 import ./guide { Guide }
 import ./tool_button { ToolButton }
 import ./projector { Speed }
+import ./shots { Scene }
 import ./stage { Motion, Stage }
 import ./workbench { workbench }
 
@@ -13,12 +15,7 @@ pub view Viewer() {
 
   <PegBar bench={desk.bench}/>
   <Stage id="stage" scene={@scene} label={desk.shot.title}>
-    if desk.bench.has_onion_skin and not desk.is_handed_in {
-      for drawing, tick in desk.bench.chart.ticks key drawing {
-        <Cel scene={@scene} distance={tick} finish={:onion}/>
-      }
-    }
-    <Guide scene={@scene} chart={desk.bench.chart}/>
+    <Underlay bench={desk.bench} scene={@scene}/>
     if desk.showing != :mine {
       <Motion scene={@scene} chart={desk.shot.original} frame={desk.bench.frame} finish={:painted}/>
     }
@@ -36,6 +33,25 @@ pub view Viewer() {
     <Showings/>
     if desk.is_handed_in { <FrameSteps/> } else { <Tools bench={desk.bench}/> }
   </div>
+}
+
+// A draft has no original but itself, so it's painted.
+pub view DraftViewer() {
+  <PegBar bench={draft.bench}/>
+  <Stage id="stage" scene={draft.scene} label="The shot that you're timing">
+    <Underlay bench={draft.bench} scene={draft.scene}/>
+    <Motion scene={draft.scene} chart={draft.bench.chart} frame={draft.bench.frame} finish={:painted}/>
+  </Stage>
+  <div class="transport"><Playback bench={draft.bench}/><Tools bench={draft.bench}/></div>
+}
+
+view Underlay(bench: workbench, scene: Scene) {
+  if bench.has_onion_skin and not bench.is_handed_in {
+    for drawing, tick in bench.chart.ticks key drawing {
+      <Cel scene={scene} distance={tick} finish={:onion}/>
+    }
+  }
+  <Guide scene={scene} chart={bench.chart}/>
 }
 
 view PegBar(bench: workbench) {

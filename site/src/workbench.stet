@@ -67,6 +67,13 @@ pub helper workbench(attempt: Attempt, is_on_screen: Bool, on.change: Attempt) {
     on.change(changed)
   }
 
+  // Puts another attempt on the bench, as one step to undo.
+  pub fn replace(changed: Attempt) {
+    let_go()
+    @history.record(attempt)
+    on.change(changed)
+  }
+
   pub fn undo_change() {
     cancel_drag()
     var changed = copy attempt

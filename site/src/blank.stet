@@ -1,0 +1,29 @@
+// A senior's chart is edited as an attempt at a blank shot, which says only how large it is.
+import ./attempt { Attempt }
+import ./chart { Chart, percent, travel }
+import ./shots { Shot }
+
+// An untouched chart of this size.
+pub fn blank(frames: Int, in_betweens: Int) -> Attempt {
+  require 0 <= in_betweens < 100 and frames >= in_betweens + 2
+  claim result.chart.frames() == frames and result.chart.drawings() == in_betweens + 2
+  claim not result.is_handed_in
+
+  last = in_betweens + 1
+  original = Chart(
+    List.filled_by(last + 1, i => if i == last { travel } else { i * percent }),
+    List.filled_by(last + 2, i => if i > last { frames } else { i }),
+  )
+  Attempt(Shot { title: "", brief: "", scene: :temari, ease: none, original })
+}
+
+// The same ticks, with the holds of an untouched chart that has this many frames.
+pub fn with_frames(chart: Chart, frames: Int) -> Attempt {
+  require chart.drawings() <= min(frames, 101)
+  claim result.chart.ticks == chart.ticks and result.chart.frames() == frames
+  claim result.chart.edges == blank(frames, chart.drawings() - 2).chart.edges
+
+  untouched = blank(frames, chart.drawings() - 2)
+  Attempt.resume(untouched.shot, Chart(chart.ticks, untouched.chart.edges), is_handed_in: false)
+    else panic("it has the blank's drawings and frames")
+}

@@ -1,0 +1,108 @@
+import test_tabs { BrowserTab, css, open_blank_tab, open_tab, wait }
+import ./helpers { counter, held, holds, open_chart, set_holds, set_ticks, ticks, watch_ball }
+
+with test_tabs
+
+pub fn time_cut_12(tab: BrowserTab) {
+  tab.click("Set a shot")
+  tab.type("Title", "Cut 12")
+  tab.type("Hint", "Mind the wrist.")
+  tab.type("Scene", "Drum")
+  tab.type("Frames", "18")
+  set_ticks(tab, [50, 75, 88])
+  set_holds(tab, [4, 2, 2, 3])
+}
+
+test "the draft plays as it's timed" {
+  tab = open_tab("/")
+  time_cut_12(tab)
+  expect tab.count(css("#stage .cel-painted .sleeve")) == 1
+  tab.type("Scene", "Temari ball")
+  expect watch_ball(tab, "#stage .cel-painted") == held([0, 50, 75, 88, 100], [4, 2, 2, 3, 7])
+}
+
+test "changing the frames evens the holds, changing the in-betweens the ticks too, and both undo" {
+  tab = open_tab("/")
+  time_cut_12(tab)
+  tab.type("Frames", "20")
+  expect ticks(tab) == [50, 75, 88] and holds(tab) == [4, 4, 4, 4, 4]
+  tab.type("In-betweens", "2")
+  expect ticks(tab) == [33, 67] and holds(tab) == [5, 5, 5, 5]
+
+  tab.click("Undo")
+  tab.press_in("Tick 1", "ctrl+z")
+  expect ticks(tab) == [50, 75, 88] and holds(tab) == [4, 2, 2, 3, 7]
+  expect tab.value("Frames") == "18" and tab.value("In-betweens") == "3"
+  tab.click("Start over")
+  expect ticks(tab) == [25, 50, 75] and holds(tab) == [3, 4, 3, 4, 4]
+}
+
+test "only sizes within the limits are offered, and a shorter shot plays from its start" {
+  tab = open_tab("/")
+  tab.click("Set a shot")
+  expect tab.count(css(".size option")) == 37 + 7
+  tab.type("Frames", "48")
+  tab.type("In-betweens", "7")
+  wait(2s)
+  tab.press_in("Tick 1", "p")
+  expect counter(tab).ends_with(" / 48") and tab.is_visible("Play")
+  tab.type("Frames", "12")
+  expect counter(tab) == "Ready" and holds(tab) == [1, 1, 2, 1, 1, 2, 1, 1, 2]
+  tab.type("In-betweens", "1")
+  expect ticks(tab) == [50]
+}
+
+fn everything_stored(tab: BrowserTab) -> List<(Text, Text?)> {
+  tab.stored_keys(:local).map(key => (key, tab.stored(:local, key)))
+}
+
+test "the draft lasts until a reload, and changes neither the desk nor what's saved" {
+  tab = open_tab("/")
+  set_ticks(tab, [30])
+  (desk, stored) = (open_chart(tab), everything_stored(tab))
+  time_cut_12(tab)
+  tab.press_in("Tick 1", "ctrl+z")
+  tab.press("ctrl+shift+z")
+  timed = open_chart(tab)
+  tab.click("Rebuild a shot")
+  expect open_chart(tab) == desk and everything_stored(tab) == stored
+  tab.click("Undo")
+  expect ticks(tab) == [25, 50, 75]
+
+  tab.click("Set a shot")
+  expect open_chart(tab) == timed and holds(tab) == [4, 2, 2, 3, 7]
+  expect tab.value("Title") == "Cut 12" and tab.value("Hint") == "Mind the wrist."
+  tab.reload()
+  tab.click("Set a shot")
+  expect tab.value("Title") == "" and ticks(tab) == [25, 50, 75]
+}
+
+test "a tick and an edge of the draft can be dragged" {
+  tab = open_tab("/")
+  tab.click("Set a shot")
+  for (row, y, from, to) in [("#tick-track", 50.0, 0.25, 0.4), ("#strip", 14.0, 4.0 / 24.0, 0.25)] {
+    width = tab.bounding_box(css(row)).width
+    tab.finger_down(css(row), from * width, y)
+    tab.finger_move(css(row), to * width, y)
+    tab.finger_up()
+  }
+
+  expect ticks(tab) == [40, 50, 75] and holds(tab) == [6, 3, 5, 5, 5]
+}
+
+test "with less motion, the draft waits for Play, whatever is typed or chosen" {
+  tab = open_blank_tab()
+  tab.set_reduced_motion(true)
+  tab.visit("/")
+  tab.click("Set a shot")
+  for (field, text) in [("Title", "p"), ("Hint", "p"), ("Frames", "30"), ("In-betweens", "5")] {
+    tab.type(field, text)
+  }
+
+  tab.press_in("Scene", "p")
+  wait(1s)
+  expect counter(tab) == "Ready"
+  tab.click("Play")
+  wait(1s)
+  expect counter(tab) != "Ready"
+}
