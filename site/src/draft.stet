@@ -1,8 +1,9 @@
 // The state of the shot that a senior is timing. None of it is saved.
-import ./attempt { Attempt }
+import unicode
 import ./blank { blank, with_frames }
 import ./navigation
 import ./shots { Scene }
+import ./timing { Timing }
 import ./workbench { workbench }
 
 pub var title = ""
@@ -13,6 +14,9 @@ var attempt = blank(24, 3)
 pub live bench = workbench(@attempt, navigation.screen == :draft, on.change: @attempt = value)
 pub live frames = @attempt.chart.frames()
 pub live in_betweens = @attempt.chart.drawings() - 2
+
+pub live timing =
+  Timing { title: unicode.trim(@title), hint: unicode.trim(@hint), scene: @scene, chart: @attempt.chart }
 
 // The frame that was showing may be past the new end. Undo can change the frames too.
 task rewind_on_new_length {

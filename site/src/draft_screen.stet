@@ -1,6 +1,7 @@
-// The screen where a senior times a shot.
+// The screen where a senior times a shot, and gets its link.
 import ./draft
 import ./graph { Graph }
+import ./handout { Handout }
 import ./hold_editor { HoldEditor }
 import ./shots { Scene }
 import ./tick_editor { TickEditor }
@@ -15,7 +16,7 @@ pub view DraftScreen() {
       <TickEditor bench={draft.bench}/>
       <HoldEditor bench={draft.bench}/>
     </div>
-    <div class="outcome"><Graph bench={draft.bench}/></div>
+    <div class="outcome"><Handout/><Graph bench={draft.bench}/></div>
   </div>
 }
 

@@ -1,17 +1,7 @@
 import test_tabs { BrowserTab, css, open_blank_tab, open_tab, wait }
-import ./helpers { counter, held, holds, open_chart, set_holds, set_ticks, ticks, watch_ball }
+import ./helpers { counter, held, holds, open_chart, set_ticks, ticks, time_cut_12, watch_ball }
 
 with test_tabs
-
-pub fn time_cut_12(tab: BrowserTab) {
-  tab.click("Set a shot")
-  tab.type("Title", "Cut 12")
-  tab.type("Hint", "Mind the wrist.")
-  tab.type("Scene", "Drum")
-  tab.type("Frames", "18")
-  set_ticks(tab, [50, 75, 88])
-  set_holds(tab, [4, 2, 2, 3])
-}
 
 test "the draft plays as it's timed" {
   tab = open_tab("/")
@@ -63,6 +53,7 @@ test "the draft lasts until a reload, and changes neither the desk nor what's sa
   time_cut_12(tab)
   tab.press_in("Tick 1", "ctrl+z")
   tab.press("ctrl+shift+z")
+  tab.click("Copy link")
   timed = open_chart(tab)
   tab.click("Rebuild a shot")
   expect open_chart(tab) == desk and everything_stored(tab) == stored

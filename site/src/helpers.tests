@@ -157,3 +157,13 @@ pub fn remove_open_shot(tab: BrowserTab) {
 }
 
 pub fn open_shot_name(tab: BrowserTab) -> Text { tab.name_of(css("nav [aria-pressed=true]")) }
+
+pub fn time_cut_12(tab: BrowserTab) {
+  tab.click("Set a shot")
+  tab.type("Title", "Cut 12")
+  tab.type("Hint", "Mind the wrist.")
+  tab.type("Scene", "Drum")
+  tab.type("Frames", "18")
+  set_ticks(tab, [50, 75, 88])
+  set_holds(tab, [4, 2, 2, 3])
+}
