@@ -38,6 +38,13 @@ test "help lists the shortcuts that work now" {
   expect tab.count(css("dialog")) == 0
 }
 
+test "help explains studio shots, and lists the draft's shortcuts there" {
+  tab = open_tab("/")
+  for label in ["Set a shot", "Help"] { tab.click(label) }
+  expect tab.is_visible("Studio shots") and tab.has_text(css("dialog"), "“Copy link”")
+  expect tab.texts(css("dialog dt")) == ["Play or pause", "Undo", "Redo"]
+}
+
 test "for someone who prefers less motion, nothing plays until they ask" {
   tab = open_blank_tab()
   tab.set_reduced_motion(true)

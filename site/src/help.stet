@@ -1,4 +1,4 @@
-// A short primer on timing charts, and the shortcuts that work on this screen.
+// A short primer on timing charts and studio shots, and the shortcuts that work on this screen.
 import widgets/dialog { Dialog }
 import widgets/shortcuts
 import ./chart { Chart }
@@ -23,6 +23,13 @@ pub view Help(on.close) {
       <p>
         "A second has 24 frames, and a drawing's hold is how many of them it fills. "
         "The arrow keys move a tick by 1%, or by 5% with Shift."
+      </p>
+      <h3>"Studio shots"</h3>
+      <p>
+        "A senior can time a shot under “Set a shot”, and hand it out with “Copy link”. "
+        "Opening the link adds the shot to the end of your list, in this browser. "
+        "Rebuild it like any other, though it doesn't count among the set shots. "
+        "“Remove this shot” drops it and its chart, and erasing the logbook keeps it."
       </p>
       <shortcuts.Sheet commands={keys.commands}/>
       <button on.click={on.close()}>"Close"</button>
