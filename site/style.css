@@ -26,6 +26,9 @@ h2, h3 { font-family: var(--font-heading) }
 .masthead h1 { font-size: 1.7rem; color: var(--paper) }
 .masthead p { margin: 0; white-space: nowrap }
 
+/* These may hold a studio shot's title, which needn't have a space in it. */
+.brief, .alert, dialog.confirm { overflow-wrap: anywhere }
+
 [role="tabpanel"] { margin: 0; padding: 0 }
 
 .paper {
@@ -49,7 +52,8 @@ h2, h3 { font-family: var(--font-heading) }
 
 @media (max-width: 640px) {
   .app { padding-inline: 10px }
-  .masthead { justify-content: space-between }
-  .masthead hgroup { width: 100% }
+  .masthead { display: grid; grid-template-columns: minmax(0, 1fr) auto; gap: 0 }
+  .masthead [role="tablist"] { grid-area: 2 / 1 / 3 / 3; justify-content: space-between; gap: 6px }
+  .masthead [role="tab"] { font-size: min(1em, 3.9vw) }
   .masthead p { font-size: 0.8rem; white-space: normal }
 }

@@ -58,7 +58,8 @@ test "for someone who prefers less motion, nothing plays until they ask" {
 
 test "every screen fits a phone" {
   tab = open_tab("/")
-  tab.resize(360, 740)
+  tab.resize(each(320, 360), 740)
+  expect not tab.overflows_horizontally(css("[role=tablist]"))
   expect not tab.bounding_box(css("hgroup p")).overlaps(tab.bounding_box(css("[role=tablist]")))
   for target in [
     "Shot 8: Over the rooftops",
@@ -66,6 +67,7 @@ test "every screen fits a phone" {
     "Train your eye",
     "It's clip 1",
     "Logbook",
+    "Set a shot",
   ] {
     tab.click(target)
     expect not tab.overflows_horizontally(css("html"))
@@ -75,6 +77,6 @@ test "every screen fits a phone" {
 test "the page survives random use" {
   set_time_limit(180s)
   tab = open_tab("/")
-  tab.click(each("Rebuild a shot", "Train your eye"))
+  tab.click(each("Rebuild a shot", "Train your eye", "Set a shot"))
   tab.run_random_steps(60)
 }

@@ -12,6 +12,7 @@
 .notes { grid-area: notes; display: grid; gap: 18px }
 .brief { grid-area: brief; display: grid; gap: 4px }
 .brief h2 { font-size: 1.6rem }
+.brief [dir] { white-space: pre-wrap }
 .brief button { justify-self: start; margin-top: 4px }
 
 @media (max-width: 1180px) {

@@ -28,8 +28,8 @@ view Brief() {
 
   <header class="brief">
     <p class="eyebrow">"{@original.frames()} frames · {@original.drawings() - 2} in-betweens"</p>
-    <h2>{desk.shot.title}</h2>
-    <p class="muted">{desk.shot.brief}</p>
+    <h2 dir="auto">{desk.shot.title}</h2>
+    <p class="muted" dir="auto">{desk.shot.brief}</p>
     if desk.shot.is_studio() {
       <button class="small" on.click={remove(desk.shot)}>"Remove this shot"</button>
     }

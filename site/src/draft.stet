@@ -15,8 +15,12 @@ pub live bench = workbench(@attempt, navigation.screen == :draft, on.change: @at
 pub live frames = @attempt.chart.frames()
 pub live in_betweens = @attempt.chart.drawings() - 2
 
-pub live timing =
-  Timing { title: unicode.trim(@title), hint: unicode.trim(@hint), scene: @scene, chart: @attempt.chart }
+pub live timing = Timing {
+  title: unicode.trim(@title),
+  hint: unicode.trim(@hint),
+  scene: @scene,
+  chart: @attempt.chart,
+}
 
 // The frame that was showing may be past the new end. Undo can change the frames too.
 task rewind_on_new_length {

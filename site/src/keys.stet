@@ -6,7 +6,17 @@ import ./eye
 import ./navigation
 import ./round { Clip }
 
-pub type Order = pause_desk | show(Showing) | step(Int) | undo | redo | pause_eye | pick(Clip) | pause_draft | undo_draft | redo_draft
+pub type Order =
+  | pause_desk
+  | show(Showing)
+  | step(Int)
+  | undo
+  | redo
+  | pause_eye
+  | pick(Clip)
+  | pause_draft
+  | undo_draft
+  | redo_draft
 
 const for_watching: List<Command<Order>> = [
   Command { id: :pause_desk, label: "Play or pause", keys: "p" },

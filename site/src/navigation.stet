@@ -3,7 +3,7 @@ pub table Screen | label: Str {
   desk           | "Rebuild a shot"
   eye            | "Train your eye"
   logbook        | "Logbook"
-  draft | "Set a shot"
+  draft          | "Set a shot"
 }
 
 pub var screen = Screen.desk

@@ -6,6 +6,14 @@ import ./saved
 import ./stage { Stage }
 
 pub view ShotList() {
+  // Studio shots make the list too long to see at once.
+  task reveal_open_shot {
+    run while desk.all_shots.size > surprise_index + 1
+    restart on desk.shot_index
+
+    Window.scroll_into_view("shot-{desk.shot_index + 1}")
+  }
+
   <nav aria-label="Shots">
     for index, shot in desk.all_shots key index {
       <button
@@ -20,7 +28,7 @@ pub view ShotList() {
             <Cel scene={shot.scene} distance={150 + index % 9 * 90} finish={:painted}/>
           </Stage>
         </span>
-        <span class="name"><b>"{index + 1}"</b>" {shot.title}"</span>
+        <span class="name"><b>"{index + 1}"</b>" "<bdi>{shot.title}</bdi></span>
         // The surprises share a title, so the best score under it may be another's.
         if index != surprise_index and saved.so_far.best_score(shot) is some(best) {
           <span class="best" class.passed={best == 100}>

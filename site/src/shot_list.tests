@@ -1,5 +1,6 @@
-import test_tabs { BrowserTab, css, open_tab }
-import ./helpers { every_chart, hand_in, open_chart, shot_button }
+import test_tabs { BrowserTab, css, open_tab, wait }
+import ./helpers { every_chart, hand_in, link_to, open_chart, open_shot_name, shot_button }
+import ./timing { Timing, cut_12 }
 
 with test_tabs
 
@@ -80,4 +81,38 @@ test "a shot's mark is one that it earned itself, all through the reel and the s
   tab.click("Logbook")
   expect tab.texts(css("h2")) == ["2 of 8 set shots passed"]
   expect tab.count(css("tbody tr"), showing: "Surprise shot") == 5
+}
+
+fn is_in_sight(tab: BrowserTab, target: Str) -> Bool {
+  box = tab.bounding_box(target)
+  box.x >= 0.0 and box.x + box.width <= 360.0 and box.y >= -1.0 and box.y + box.height <= 740.0
+}
+
+test "each of 30 studio shots can be reached on a phone, and the page doesn't scroll sideways" {
+  set_time_limit(120s)
+  tab = open_tab("/")
+  tab.resize(360, 740)
+  tab.set_frame_rate(4)
+  titles = List.filled_by(30, i => "{i}".pad_end(40, 'W'))
+  for title in titles {
+    tab.visit(link_to(Timing { ..cut_12, title, hint: "m".repeat(200) }))
+  }
+
+  expect is_in_sight(tab, shot_button(39))
+
+  for i, title in titles {
+    // A quicker tap in the same place would be taken for half of a double tap.
+    wait(600ms)
+    tab.tap(shot_button(10 + i))
+    expect open_shot_name(tab) == "Shot {10 + i}: {title}" and is_in_sight(tab, shot_button(10 + i))
+    expect not tab.overflows_horizontally(css("html"))
+  }
+
+  tab.press_in("Remove this shot", "enter")
+  expect not tab.overflows_horizontally(css("dialog"))
+  tab.press("escape")
+  for label in ["Hand it in", "Logbook"] {
+    tab.click(label)
+    expect not tab.overflows_horizontally(css("html"))
+  }
 }

@@ -2,10 +2,10 @@
 import ./chart { Chart }
 
 pub table Scene | label: Str {
-  temari | "Temari ball"
-  drum | "Drum"
-  cat | "Beckoning cat"
-  balloon | "Paper balloon"
+  temari        | "Temari ball"
+  drum          | "Drum"
+  cat           | "Beckoning cat"
+  balloon       | "Paper balloon"
 }
 
 // The shape of a motion's spacing: how it looks on the screen, and where its ticks crowd together.

@@ -40,7 +40,12 @@ pub view DraftViewer() {
   <PegBar bench={draft.bench}/>
   <Stage id="stage" scene={draft.scene} label="The shot that you're timing">
     <Underlay bench={draft.bench} scene={draft.scene}/>
-    <Motion scene={draft.scene} chart={draft.bench.chart} frame={draft.bench.frame} finish={:painted}/>
+    <Motion
+      scene={draft.scene}
+      chart={draft.bench.chart}
+      frame={draft.bench.frame}
+      finish={:painted}
+    />
   </Stage>
   <div class="transport"><Playback bench={draft.bench}/><Tools bench={draft.bench}/></div>
 }
