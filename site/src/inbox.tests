@@ -1,8 +1,8 @@
-import test_tabs { BrowserTab, css, open_tab }
+import test_tabs { BrowserTab, css, open_blank_tab, open_tab, wait }
 import ./chart { Chart }
 import ./helpers {
-  every_chart, hand_in, holds, link_to, logbook, open_shot_name, set_ticks, studio_shots, ticks,
-  warnings,
+  counter, every_chart, hand_in, holds, link_to, logbook, open_shot_name, remove_open_shot,
+  set_ticks, studio_shots, ticks, warnings,
 }
 import ./timing { Timing, cut_12 }
 
@@ -130,4 +130,67 @@ test "erasing says that it keeps studio shots, and clears their charts and marks
   tab.click("Shot 10: Cut 12")
   expect ticks(tab) == [25, 50, 75] and holds(tab) == [3, 4, 3, 4, 4]
   expect tab.count(css(".stamp")) == 0
+}
+
+test "neither Back nor Forward follows a link again" {
+  tab = open_tab("/")
+  tab.visit(link_to(cut_12))
+  remove_open_shot(tab)
+  tab.back()
+  tab.forward()
+  expect studio_shots(tab) == [] and tab.address() == "/"
+}
+
+test "with less motion, a shot that arrives waits for Play, and so does shot 1 after it's removed" {
+  tab = open_blank_tab()
+  tab.set_reduced_motion(true)
+  if each(false, true) {
+    tab.visit("/")
+    tab.click("Play")
+  }
+
+  tab.visit(link_to(cut_12))
+  wait(1s)
+  expect counter(tab) == "Ready"
+  tab.click("Play")
+  remove_open_shot(tab)
+  wait(1s)
+  expect counter(tab) == "Ready"
+}
+
+test "a desk that was saved before there were studio shots opens as it was, and takes one" {
+  tab = open_blank_tab()
+  tab.store(:local, "open_shot", "The big drum")
+  tab.store(
+    :local,
+    "desk/The big drum",
+    `{"chart":{"ticks":[0,120,300,600,1000],"edges":[0,7,10,13,15,24]},"is_handed_in":false}`,
+  )
+  tab.store(
+    :local,
+    "progress",
+    `{"takes":[{"shot":"The big drum","score":62,"faults":["easing"]}]}`,
+  )
+  tab.visit("/")
+  expect open_shot_name(tab) == "Shot 2: The big drum" and ticks(tab) == [12, 30, 60]
+  tab.visit(link_to(Timing { ..cut_12, title: "The big drum" }))
+  expect tab.texts(css(".best")) == ["62%"] and studio_shots(tab) == ["10 The big drum"]
+  expect logbook(tab) == ["1 The big drum Reversed easing 62%"] and warnings(tab) == []
+}
+
+test "the largest shot, with the longest words, arrives and can be passed" {
+  set_time_limit(120s)
+  letter = "👩\u{200d}👩\u{200d}👧\u{200d}👦"
+  chart = Chart.written([1, 2, 3, 50, 97, 98, 99], [1, 1, 1, 1, 1, 1, 1, 1, 40])
+  tab = open_tab(link_to(Timing {
+    title: letter.repeat(40),
+    hint: letter.repeat(200),
+    scene: :cat,
+    chart,
+  }))
+
+  hand_in(tab, [1, 2, 3, 50, 97, 98, 99], [1, 1, 1, 1, 1, 1, 1, 1])
+  tab.reload()
+  expect tab.texts(css(".best, .score")) == ["OK", "100%"]
+  expect tab.texts(css(".brief [dir]")) == [letter.repeat(40), letter.repeat(200)]
 }
