@@ -36,6 +36,9 @@ pub fn Take.new(shot: Shot, verdict: Verdict) -> Take {
 
 // A studio shot is known by its code, and any other by its title.
 fn Take.is_of(self, shot: Shot) -> Bool {
+  claim if shot.code is none { result == (@code is none and @shot == shot.title) }
+  claim if shot.code is not none { result == (@code == shot.code) }
+
   @code == shot.code and (shot.is_studio() or @shot == shot.title)
 }
 
