@@ -64,9 +64,11 @@ On a studio shot, the notes say that the original's steps "grow", "shrink", "gro
 
 - After a reload or on a later visit, every shot has the chart that it had, still handed in if it was. The surprise shot is the same one, and the shot that was last opened, in any tab, is open. Coming back logs no take. Undo's history and the round aren't kept.
 - With two tabs, the latest change to each shot is kept, and work on one shot never overwrites another's chart. Each tab follows the other's changes, and a change to its open shot ends its Undo and any drag.
-- Erasing the logbook clears the desk too. It deals a new surprise, and opens the first shot.
+- Erasing the logbook clears the desk too. It deals a new surprise, and opens the first shot. Studio shots stay listed.
 - If the logbook or a chart can't be read, or the chart breaks a rule, only that starts afresh. The page says so until that's dismissed, or something new is saved in its place. A surprise stays the same shot as long as its seed can be read. A damaged logbook's text is moved to "progress.unread", where it stays even after erasing, and the page can't restore it.
-- If the browser won't save a chart, it stays on the desk until a reload, and the page says so.
+- If the browser won't save a chart or a studio shot, it stays on the desk until a reload, and the page says so.
+- A studio shot is kept in the name of its storage key, and its chart is the key's value. So damage to that value costs only the chart. If the name itself is damaged, the shot is lost until its link is opened again, and the page says so.
+- If another tab removes the shot that's open, shot 1 opens.
 
 ## The rules that it keeps
 
@@ -86,10 +88,17 @@ In the checker (`checker.stet`):
 
 - **A chart passes just when every tick is within 5%, no tick jerks, and every hold is exact.** "Wrong holds" is found just when a hold differs, and ticks that are all within 5% are never called reversed or too even. The stray ticks and the wrong holds are counted exactly.
 - **A jerk is found just when the rule above says so.** It's the worst one, and it costs exactly one tick. A chart with the right holds and every tick within 1% always passes.
-- **Easing is called reversed just when the rule above says so.** A chart with no tick on the wrong side of its even place is never reversed. If the original eases at all, a stray chart with every tick on the wrong side, at least a quarter as far out, always is. The ticks that are pulled the other way are found exactly. Putting them into words is only tested.
+- **Easing is called reversed just when the rule above says so.** A chart with no tick on the wrong side of its even place is never reversed. Against an even original, nothing is called reversed or too even. Against any other, a stray chart with every tick on the wrong side, at least a quarter as far out, always is. The ticks that are pulled the other way are found exactly. Putting them into words is only tested.
 - **Spacing is called too even just when the rule above says so.** A chart whose steps are at least as uneven as the original's is never called too even.
 - **Only a pass scores 100,** and every pass does. The rest score from 0 to 99, and their exact figure is only tested.
 - **The notes have just the names that the checker found,** and a chart that fails gets at least one (`remarks.stet`). So does the list of qualities that pairs are offered for.
+
+In a studio shot's link (`link.stet`, `timing.stet`). The link's *code* is what follows its #.
+
+- **A shot gets a code just when it keeps the limits and an untouched chart wouldn't pass it,** and that code reads back as exactly its title, hint, scene and chart.
+- **Whatever a code holds, it gives a shot that keeps those same rules, or nothing.** So the first two rules of the desk hold for every studio shot. A shot has only one code, so two codes match just when their shots do.
+- **A code that's cut short anywhere, or has any one byte changed, gives nothing.** Heavier garbling is caught by a 32-bit checksum, which would miss about one case in four billion.
+- **A draft's new chart has the frames and in-betweens that are asked for, and changing the frames moves no tick** (`blank.stet`). That its holds are even is only tested, at every size.
 
 In eye training:
 
@@ -99,17 +108,21 @@ In eye training:
 
 In the logbook (`progress.stet`):
 
-- **A new take reads "Passed" just when the chart passed,** and has the checker's score and faults. Adding it changes no other take and no level, and a shot's best score is the highest under its title.
+- **A new take reads "Passed" just when the chart passed,** and has the checker's score and faults. Adding it changes no other take and no level, and a shot's best score is the highest of its own takes. Those are the ones with its title, or for a studio shot its code.
+- **A take at a studio shot changes no other shot's best score,** whatever their titles, and no other shot's take changes its own.
 - **An answer moves only its own quality's level,** by the rule above. It leaves the other two, and the takes.
-- **Erasing the logbook and the desk runs only after a yes** in a dialog (`app.stet`). This proof relies on Stet's experimental model of pages.
+- **Erasing the logbook and the desk, or removing a studio shot, runs only after a yes** in a dialog (`app.stet`). This proof relies on Stet's experimental model of pages.
 
 ### Only tested
 
 Apart from that last one, the proofs stop at the files of rules. They don't cover what the page passes to those rules, or what it draws from their answers.
 
-- That an untouched chart is called too even on every shot. That's tried on all the set shots, and on 5,000 surprise ones.
+- That an untouched chart is called too even on every set and surprise shot, and so that none of them is even. That's tried on all the set shots, and on 5,000 surprise ones.
 - That each button, drag and key asks for the change that you meant, which drawing gives up or gains the frame, and that Undo works.
 - That a reload changes no chart and nothing in the logbook, that two tabs keep the latest change to each shot, and that erasing clears the desk. That damage costs only what's damaged, and is reported.
+- That "Copy link" is given the draft that's on the screen, that the page reads the code from its address just once, and the reasons that it gives for refusing a link.
+- That adding, working on or removing a studio shot changes no other shot's chart. Two tabs do those at random, and are compared with a plain model of the list.
+- The sentence about a studio shot's steps, and that 30 studio shots can be reached on a phone.
 - That leaving a shot loses no chart, and that each mark in the list of shots is that shot's own.
 - All that the page shows, including the playback, the charts, the notes and the scores. Pairs in each quality are watched frame by frame, answered, and compared with the charts below them.
 - That a failed take's row in the logbook has the same names as its notes, and the logbook's totals.
@@ -122,6 +135,7 @@ Apart from that last one, the proofs stop at the files of rules. They don't cove
 
 - That a shot's original is a well-formed chart, as each is made.
 - That a saved chart is well formed, and has its shot's drawings and frames, as each is read. If it isn't, that shot starts afresh.
+- That a link's code is the one that its shot would be given, and that the shot keeps the rules, as each is read. The proofs above rest on that check.
 - That a saved level is from 1 to 8. If one isn't, the page starts with an empty logbook.
 
 ## Where the brief was silent
@@ -131,12 +145,15 @@ Apart from that last one, the proofs stop at the files of rules. They don't cove
 - A hold can't differ by less than a frame. So its difference is measured against the usual hold, and goes from 8 frames among twos to 5 frames among fours.
 - The original's chart and the overlay show only while yours is handed in and locked. You can revise it, and each hand-in is logged.
 - Scores and levels are saved in the browser. A right answer counts toward two in a row across rounds and visits. An answer moves the latest saved level. A round starts again if another tab changes that, which a sleeping tab finds out as it wakes.
-- Opening another shot ends Undo. A surprise shot is replaced only when you press "Next shot" on it, or erase the logbook. Its score goes in the logbook, and only the set shots are marked with a best score.
+- Opening another shot ends Undo. A surprise shot is replaced only when you press "Next shot" on it, or erase the logbook. Its score goes in the logbook, and only the set and studio shots are marked with a best score.
 - One tick or edge is dragged at a time. A second finger takes over, and what the first has done is kept.
+- A character is what a reader would count as one, so a letter with its accents or a joined emoji counts once. Any Unicode space is dropped from the ends. Otherwise titles are compared exactly, so "Cut 12" and "cut 12" are different shots.
+- In a draft, changing the frames or the in-betweens is a step to undo. The link is shown only until the draft changes.
+- A link hides the chart from a reader, but isn't encrypted. Anything after the # in the page's address is taken for a link.
 
 ## The code
 
-It's all in site/src. The files named above, apart from `app`, hold rules, and have no vars or views. `desk`, `drawer`, `eye`, `projector`, `saved` and `navigation` hold the state, and `app` is the top view. Styles and tests sit beside the files that they're for.
+It's all in site/src. The files named above, apart from `app`, hold rules, and have no vars or views. `desk`, `drawer`, `draft`, `inbox`, `eye`, `projector`, `saved` and `navigation` hold the state, the desk and the draft each have a `workbench`, and `app` is the top view. Styles and tests sit beside the files that they're for.
 
 It uses Stet's look, icons, tabs, dialogs, tooltips, shortcuts, data table and undo, and the divider from extra/panes for the edges between holds. It leaves out these parts:
 
