@@ -22,7 +22,7 @@ type Trouble = unreadable | unsaved
 
 fn Folder.is_stale(self) -> Bool { Storage.get(:local, key_of(@name)) != @text }
 
-// A studio shot is in no other list until its folder has been saved.
+// Until a studio shot's folder has been saved once, a reload would lose the shot itself.
 fn Folder.is_unsaved_shot(self) -> Bool { @attempt.shot.is_studio() and @text is none }
 
 fn saved_studio_names() -> List<Text> {
