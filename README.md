@@ -6,6 +6,10 @@ A drill for apprentice animators, named after the job of drawing the frames betw
     stet release        # writes the site to site/dist
     sh .ci/run          # proves and tests it
 
+## An open question for the owner
+
+**What should happen when a draft's rounded holds don't fit its new frames?** The ticket rounds each hold by itself. But 4, 2, 2, 3, 7 at 20 frames then gives 4, 2, 2, 3, 8, which is only 19, and a short hold can round to no frames at all. The holds must add up to the shot's frames, and every drawing must keep one, so those two rules win, just where they clash with the rounding. "Changing the frames", below, says how.
+
 ## Rules and limits that the owner has settled
 
 - **A pass after "Revise it" counts,** as a retake does in a studio, though the hand-in showed the original's figures.
@@ -13,6 +17,7 @@ A drill for apprentice animators, named after the job of drawing the frames betw
 - **A skipped pair is no answer, so it's no miss.** Changing quality and back, or reloading, deals a new pair and keeps the streak.
 - **Saved takes are trusted.** A score of 999 that was written by hand is shown as it is.
 - **Saves are safe enough.** Two tabs that save within a few milliseconds may lose one change, and a browser that's killed may lose its last minute.
+- **A link isn't encrypted, and needs no limit in bytes.** A title's and a hint's characters are counted as a reader would count them.
 
 ## How to use it
 
@@ -28,9 +33,15 @@ With "reduce motion" set, a motion starts only by Play, or by a shortcut that He
 
 ## Studio shots
 
-**Timing one.** A studio shot has a title of 1 to 40 characters, a hint of up to 200, one of the four scenes, 12 to 48 frames and 1 to 7 in-betweens. Spaces at the ends of the title and the hint are dropped. Changing the frames evens the holds, and changing the in-betweens evens the ticks too. The draft lasts until a reload, and never changes the desk or the logbook.
+**Timing one.** A studio shot has a title of 1 to 40 characters, a hint of up to 200, one of the four scenes, 12 to 48 frames and 1 to 7 in-betweens. Spaces at the ends of the title and the hint are dropped. Changing the in-betweens evens the ticks and the holds. The draft lasts until a reload, and never changes the desk or the logbook.
 
 "Copy link" copies a link and shows it. A shot that's outside the limits, or that an untouched chart would pass, gets none, and the page says why.
+
+**Changing the frames** stretches or squeezes the holds in proportion, and moves no tick. A hold's *share* is its length times the new frames, divided by the old. Each hold, the key poses' included, becomes its share rounded to the nearest frame, and an exact half rounds up.
+
+- A hold that would round to nothing gets one frame. If the holds then don't add up, they're mended a frame at a time. A missing frame goes to the hold that's furthest below its share, and an extra one comes from the hold that's furthest above its share and has more than one. On a tie, it's the latest drawing's. So 4, 2, 2, 3, 7 at 20 frames is 5, 2, 2, 3, 8.
+- Changes of the frames in a row are all worked from the chart as it was before the first, so coming back to that length gives back its holds. Any other change to the chart ends the row, and so do Undo and Redo. Changing the title, hint or scene doesn't.
+- If the holds that a change is worked from are an untouched chart's, they become an untouched chart's at the new length, wherever the ticks are.
 
 **Receiving one.** Opening the link adds the shot to the end of the list, with an untouched chart, and opens it. It's then checked, logged and kept as a set shot is.
 
@@ -149,6 +160,7 @@ Apart from that last one, the proofs stop at the files of rules. They don't cove
 - One tick or edge is dragged at a time. A second finger takes over, and what the first has done is kept.
 - A character is what a reader would count as one, so a letter with its accents or a joined emoji counts once. Any Unicode space is dropped from the ends. Otherwise titles are compared exactly, so "Cut 12" and "cut 12" are different shots.
 - In a draft, changing the frames or the in-betweens is a step to undo. The link is shown only until the draft changes.
+- What leaves the chart as it was doesn't end a row of changes to the frames. That includes copying the link, visiting another screen, a drag that's called off or ends where it began, and Redo's shortcut with nothing to redo.
 - A link hides the chart from a reader, but isn't encrypted. Anything after the # in the page's address is taken for a link.
 
 ## The code
