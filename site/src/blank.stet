@@ -1,6 +1,8 @@
 // A senior's chart is edited as an attempt at a blank shot, which says only how large it is.
 import ./attempt { Attempt }
 import ./chart { Chart, percent, travel }
+import ./marks
+import ./rhythm { stretched }
 import ./shots { Shot }
 
 // An untouched chart of this size.
@@ -17,13 +19,22 @@ pub fn blank(frames: Int, in_betweens: Int) -> Attempt {
   Attempt(Shot { title: "", brief: "", scene: :temari, ease: none, original })
 }
 
-// The same ticks, with the holds of an untouched chart that has this many frames.
+// The same ticks, with the holds stretched to this many frames. Holds that are an untouched chart's
+// haven't been set yet, so they stay an untouched chart's.
 pub fn with_frames(chart: Chart, frames: Int) -> Attempt {
   require chart.drawings() <= min(frames, 101)
   claim result.chart.ticks == chart.ticks and result.chart.frames() == frames
-  claim result.chart.edges == blank(frames, chart.drawings() - 2).chart.edges
+  claim if chart.edges == chart.evened().edges {
+    result.chart.edges == blank(frames, chart.drawings() - 2).chart.edges
+  }
 
   untouched = blank(frames, chart.drawings() - 2)
-  Attempt.resume(untouched.shot, Chart(chart.ticks, untouched.chart.edges), is_handed_in: false)
+  edges = if chart.edges == chart.evened().edges {
+    untouched.chart.edges
+  } else {
+    marks.from_gaps(stretched(chart.holds(), frames))
+  }
+
+  Attempt.resume(untouched.shot, Chart(chart.ticks, edges), is_handed_in: false)
     else panic("it has the blank's drawings and frames")
 }

@@ -10,7 +10,13 @@ test "at every size, a blank chart is as even as can be, and is what an apprenti
       crowded.move_tick(1, travel)
       crowded.move_edge(1, frames)
       expect crowded.evened() == chart
-      expect with_frames(crowded, frames).chart == Chart(crowded.ticks, chart.edges)
+      expect with_frames(crowded, frames).chart == crowded
+
+      unset = Chart(crowded.ticks, chart.edges)
+      for other in 12..=48 {
+        expect with_frames(unset, other).chart
+          == Chart(crowded.ticks, blank(other, in_betweens).chart.edges)
+      }
     }
   }
 }

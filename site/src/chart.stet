@@ -30,7 +30,7 @@ pub fn Chart.new(take ticks: List<Int>, take edges: List<Int>) -> Chart {
 // A chart as an animator would write it: the in-betweens in percent, and every drawing's hold.
 pub fn Chart.written(in_betweens: [Int], holds: [Int]) -> Chart {
   ticks = [0] + in_betweens.map(tick => tick * percent) + [travel]
-  Chart(ticks, List.filled_by(holds.size + 1, i => holds[..i].sum()))
+  Chart(ticks, marks.from_gaps(holds))
 }
 
 pub fn Chart.drawings(self) -> Int { @ticks.size }

@@ -1,5 +1,7 @@
 import test_tabs { BrowserTab, css, open_blank_tab, open_tab, wait }
-import ./helpers { counter, held, holds, open_chart, set_ticks, ticks, time_cut_12, watch_ball }
+import ./helpers {
+  counter, held, holds, open_chart, set_holds, set_ticks, ticks, time_cut_12, watch_ball,
+}
 
 with test_tabs
 
@@ -11,11 +13,11 @@ test "the draft plays as it's timed" {
   expect watch_ball(tab, "#stage .cel-painted") == held([0, 50, 75, 88, 100], [4, 2, 2, 3, 7])
 }
 
-test "changing the frames evens the holds, changing the in-betweens the ticks too, and both undo" {
+test "changing the frames stretches the holds, the in-betweens evens the chart, and both undo" {
   tab = open_tab("/")
   time_cut_12(tab)
   tab.type("Frames", "20")
-  expect ticks(tab) == [50, 75, 88] and holds(tab) == [4, 4, 4, 4, 4]
+  expect ticks(tab) == [50, 75, 88] and holds(tab) == [5, 2, 2, 3, 8]
   tab.type("In-betweens", "2")
   expect ticks(tab) == [33, 67] and holds(tab) == [5, 5, 5, 5]
 
@@ -25,6 +27,29 @@ test "changing the frames evens the holds, changing the in-betweens the ticks to
   expect tab.value("Frames") == "18" and tab.value("In-betweens") == "3"
   tab.click("Start over")
   expect ticks(tab) == [25, 50, 75] and holds(tab) == [3, 4, 3, 4, 4]
+}
+
+test "a draft with twice the frames has twice the holds, and plays with them" {
+  tab = open_tab("/")
+  time_cut_12(tab)
+  tab.type("Frames", "36")
+  expect ticks(tab) == [50, 75, 88] and holds(tab) == [8, 4, 4, 6, 14]
+  tab.type("Scene", "Temari ball")
+  expect watch_ball(tab, "#stage .cel-painted") == held([0, 50, 75, 88, 100], [8, 4, 4, 6, 14])
+}
+
+test "an exact half rounds up, and the longest draft can be squeezed into the shortest" {
+  tab = open_tab("/")
+  tab.click("Set a shot")
+  set_holds(tab, [6, 5, 1, 4])
+  tab.type("Frames", "30")
+  expect holds(tab) == [8, 6, 1, 5, 10]
+
+  tab.type("Frames", "48")
+  tab.type("In-betweens", "7")
+  set_holds(tab, [8, 4, 4, 4, 4, 4, 4, 4])
+  tab.type("Frames", "12")
+  expect holds(tab) == [2, 1, 1, 1, 1, 1, 1, 1, 3]
 }
 
 test "only sizes within the limits are offered, and a shorter shot plays from its start" {

@@ -1,5 +1,7 @@
 import test_tabs { BrowserTab, css, open_tab }
-import ./helpers { link_to, open_shot_name, set_holds, time_cut_12 }
+import ./helpers {
+  hand_in, holds, link_to, logbook, open_shot_name, set_holds, studio_shots, time_cut_12,
+}
 import ./timing { cut_12 }
 
 with test_tabs
@@ -78,4 +80,35 @@ test "a link is shown only while it's the draft's" {
   expect tab.is_visible("Link")
   if each(false, true) { tab.click("Hold A longer") } else { tab.type("Hint", "") }
   expect not tab.is_visible("Link") and tab.texts(css("#flaws p")) == []
+}
+
+test "holds that haven't been set are still untouched at another length, so there's no link" {
+  tab = open_tab("/")
+  tab.click("Set a shot")
+  expect tab.value("Frames") == "24" and holds(tab) == [4, 5, 5, 5, 5]
+  tab.type("Title", "Cut 13")
+  tab.type("Frames", "48")
+  expect holds(tab) == [9, 10, 9, 10, 10]
+  expect refusal(tab)
+    == ["An untouched chart would pass it, so move a tick further or change a hold."]
+}
+
+test "a stretched draft is another shot, with a link of its own" {
+  senior = open_tab("/")
+  time_cut_12(senior)
+  first = copied_link(senior)
+  senior.type("Frames", "24")
+  expect holds(senior) == [5, 3, 3, 4, 9] and not senior.is_visible("Link")
+  second = copied_link(senior)
+
+  apprentice = open_tab(first, browser: "another")
+  expect open_shot_name(apprentice) == "Shot 10: Cut 12"
+    and apprentice.is_visible("18 frames · 3 in-betweens")
+  apprentice.visit(second)
+  expect open_shot_name(apprentice) == "Shot 11: Cut 12"
+    and apprentice.is_visible("24 frames · 3 in-betweens")
+  hand_in(apprentice, [50, 75, 88], [5, 3, 3, 4])
+  expect holds(apprentice) == [5, 3, 3, 4, 9]
+  expect studio_shots(apprentice) == ["10 Cut 12", "11 Cut 12", "OK"]
+  expect logbook(apprentice)[0].contains("100%")
 }

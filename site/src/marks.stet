@@ -30,6 +30,11 @@ pub fn gaps(marks: [Int]) -> List<Int> {
   found
 }
 
+// The marks that start at zero and are these distances apart.
+pub fn from_gaps(distances: [Int]) -> List<Int> {
+  List.filled_by(distances.size + 1, i => distances[..i].sum())
+}
+
 // Moves an inner mark as near to `goal` as there's room for, and pushes along any in its way.
 pub fn slide(marks: [Int], index: Int, goal: Int, room: Int) -> List<Int> {
   proved require room > 0 and is_ruler(marks, room) and 0 < index < marks.size - 1
@@ -71,3 +76,4 @@ proof fn has_room(marks: [Int], room: Int, index: Int) {
 }
 
 expect gaps([0, 3, 4, 10]) == [3, 1, 6]
+expect from_gaps([3, 1, 6]) == [0, 3, 4, 10]
