@@ -1,6 +1,8 @@
 // The state of the shot that a senior is timing. None of it is saved.
 import unicode
+import ./attempt { Attempt }
 import ./blank { blank, with_frames }
+import ./chart { Chart }
 import ./navigation
 import ./shots { Scene }
 import ./timing { Timing }
@@ -11,7 +13,11 @@ pub var hint = ""
 pub var scene = Scene.temari
 var attempt = blank(24, 3)
 
-pub live bench = workbench(@attempt, navigation.screen == :draft, on.change: @attempt = value)
+// Changes of the frames in a row are all worked from the chart before the first, so that rounding
+// doesn't pile up.
+var row_start: Chart? = none
+
+pub live bench = workbench(@attempt, navigation.screen == :draft, on.change: keep(value))
 pub live frames = @attempt.chart.frames()
 pub live in_betweens = @attempt.chart.drawings() - 2
 
@@ -29,6 +35,12 @@ task rewind_on_new_length {
   @bench.rewind()
 }
 
+// The bench also reports what changed nothing, such as a tick that was put back where it was.
+fn keep(changed: Attempt) {
+  if changed.chart != @attempt.chart { @row_start = none }
+  @attempt = changed
+}
+
 pub fn set_title(typed: Str) { @title = typed }
 
 pub fn set_hint(typed: Str) { @hint = typed }
@@ -36,7 +48,12 @@ pub fn set_hint(typed: Str) { @hint = typed }
 pub fn set_scene(chosen: Scene) { @scene = chosen }
 
 pub fn set_frames(chosen: Int) {
-  if chosen != @frames { @bench.replace(with_frames(@attempt.chart, chosen)) }
+  if chosen == @frames { return }
+  start = @row_start else @attempt.chart
+  @bench.replace(with_frames(start, chosen))
+
+  // Like any change, that ended the row, so this has to come after it.
+  @row_start = start
 }
 
 pub fn set_in_betweens(chosen: Int) {
