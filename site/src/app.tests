@@ -42,6 +42,10 @@ test "help explains studio shots, and lists the draft's shortcuts there" {
   tab = open_tab("/")
   for label in ["Set a shot", "Help"] { tab.click(label) }
   expect tab.is_visible("Studio shots") and tab.has_text(css("dialog"), "“Copy link”")
+  expect tab.has_text(
+    css("dialog"),
+    "stretches or squeezes the holds that you've set in proportion",
+  )
   expect tab.texts(css("dialog dt")) == ["Play or pause", "Undo", "Redo"]
 }
 

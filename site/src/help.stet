@@ -31,6 +31,10 @@ pub view Help(on.close) {
         "Rebuild it like any other, though it doesn't count among the set shots. "
         "“Remove this shot” drops it and its chart, and erasing the logbook keeps it."
       </p>
+      <p>
+        "Changing a draft's frames stretches or squeezes the holds that you've set in proportion, "
+        "as nearly as whole frames allow, and moves no tick."
+      </p>
       <shortcuts.Sheet commands={keys.commands}/>
       <button on.click={on.close()}>"Close"</button>
     </div>
