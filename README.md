@@ -109,7 +109,12 @@ In a studio shot's link (`link.stet`, `timing.stet`). The link's *code* is what 
 - **A shot gets a code just when it keeps the limits and an untouched chart wouldn't pass it,** and that code reads back as exactly its title, hint, scene and chart.
 - **Whatever a code holds, it gives a shot that keeps those same rules, or nothing.** So the first two rules of the desk hold for every studio shot. A shot has only one code, so two codes match just when their shots do.
 - **A code that's cut short anywhere, or has any one byte changed, gives nothing.** Heavier garbling is caught by a 32-bit checksum, which would miss about one case in four billion.
-- **A draft's new chart has the frames and in-betweens that are asked for, and changing the frames moves no tick** (`blank.stet`). That its holds are even is only tested, at every size.
+
+In a draft (`blank.stet`, `rhythm.stet`):
+
+- **A new chart has the frames and in-betweens that are asked for, and changing the frames moves no tick.** An untouched chart's holds become an untouched chart's. That those are even is only tested, at every size.
+- **Other holds become their rounded shares whenever those add up and leave every drawing a frame.** Either way, the holds add up, every drawing keeps a frame, and no frame could be passed to another drawing to bring the two closer to their shares. A hold that was longer than another never becomes the shorter. Which drawing is picked on a tie is only tested.
+- **A chart that's worked to its own length comes back just as it was.** So coming back to a row's first length gives back its holds. That the page works from the row's first chart is only tested.
 
 In eye training:
 
@@ -132,6 +137,7 @@ Apart from that last one, the proofs stop at the files of rules. They don't cove
 - That each button, drag and key asks for the change that you meant, which drawing gives up or gains the frame, and that Undo works.
 - That a reload changes no chart and nothing in the logbook, that two tabs keep the latest change to each shot, and that erasing clears the desk. That damage costs only what's damaged, and is reported.
 - That "Copy link" is given the draft that's on the screen, that the page reads the code from its address just once, and the reasons that it gives for refusing a link.
+- What ends a row of changes to the frames, and that each is one step to undo. Changes are made at random, and compared with a plain model of the row.
 - That adding, working on or removing a studio shot changes no other shot's chart. Two tabs do those at random, and are compared with a plain model of the list.
 - The sentence about a studio shot's steps, and that 30 studio shots can be reached on a phone.
 - That leaving a shot loses no chart, and that each mark in the list of shots is that shot's own.

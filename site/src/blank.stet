@@ -24,15 +24,24 @@ pub fn blank(frames: Int, in_betweens: Int) -> Attempt {
 pub fn with_frames(chart: Chart, frames: Int) -> Attempt {
   require chart.drawings() <= min(frames, 101)
   claim result.chart.ticks == chart.ticks and result.chart.frames() == frames
-  claim if chart.edges == chart.evened().edges {
+  claim if chart.edges == blank(chart.frames(), chart.drawings() - 2).chart.edges {
     result.chart.edges == blank(frames, chart.drawings() - 2).chart.edges
+  } else {
+    result.chart.holds() == stretched(chart.holds(), frames)
   }
 
+  // Coming back to the first length gives back just the chart that was there.
+  claim if frames == chart.frames() { result.chart == chart }
+
   untouched = blank(frames, chart.drawings() - 2)
-  edges = if chart.edges == chart.evened().edges {
+  edges = if chart.edges == blank(chart.frames(), chart.drawings() - 2).chart.edges {
     untouched.chart.edges
   } else {
     marks.from_gaps(stretched(chart.holds(), frames))
+  }
+
+  if frames == chart.frames() {
+    proof marks.gaps_fix_the_marks(edges, chart.edges, edges.size - 1)
   }
 
   Attempt.resume(untouched.shot, Chart(chart.ticks, edges), is_handed_in: false)

@@ -32,6 +32,9 @@ pub fn gaps(marks: [Int]) -> List<Int> {
 
 // The marks that start at zero and are these distances apart.
 pub fn from_gaps(distances: [Int]) -> List<Int> {
+  claim result.size == distances.size + 1 and result[0] == 0
+  claim every i in 0..distances.size { result[i + 1] - result[i] == distances[i] }
+
   List.filled_by(distances.size + 1, i => distances[..i].sum())
 }
 
@@ -66,6 +69,15 @@ pub fn slide(marks: [Int], index: Int, goal: Int, room: Int) -> List<Int> {
       place
     }
   })
+}
+
+// Marks that start together and have the same gaps are the same marks.
+pub proof fn gaps_fix_the_marks(marks: [Int], others: [Int], index: Int) {
+  require marks.size == others.size and 0 <= index < marks.size and marks[0] == others[0]
+  require every i in 0..index { marks[i + 1] - marks[i] == others[i + 1] - others[i] }
+  claim every i in 0..=index { marks[i] == others[i] }
+
+  if index > 0 { gaps_fix_the_marks(marks, others, index - 1) }
 }
 
 proof fn has_room(marks: [Int], room: Int, index: Int) {
