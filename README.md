@@ -87,13 +87,15 @@ The levels and the checker's thresholds were chosen by judgment, and haven't bee
 
 ### Proved
 
+Two gaps run through this list. The proofs are about the rules, so what the page gives them and what it shows are only tested. It's also only tested that an *untouched* chart has even ticks and holds, and is the one that an apprentice starts with.
+
 On the desk:
 
 - **The holds add up to the shot's exact frame count,** after any changes, and every drawing keeps at least one frame (`attempt.stet`).
 - **The key poses never move** from the two ends of the chart, and the in-betweens stay in order between them (`chart.stet`).
 - **A change that has room is made.** A tick or an edge goes where it's put, and a hold gets longer or shorter by exactly one frame. Moving a tick changes no hold, and changing a hold moves no tick (`attempt.stet`).
-- **A hand-in checks your chart against the original, once,** and locks it until you revise it. That's the verdict while it's locked, and there's none while it can be changed (`attempt.stet`). Undo swaps in a whole earlier attempt, so that it keeps the lock is only tested.
-- **An attempt reads back from its saved text just as it was,** with its chart and whether it's handed in. Whatever text is read, an attempt that comes of it is for the shot that was asked for, so the first two rules hold for it too (`sheet.stet`). Storing that text, and making a surprise again from its seed, are only tested.
+- **A hand-in checks your chart against the original, once,** and locks it until you revise it. You get the checker's verdict only while it's locked (`attempt.stet`). It's only tested that Undo can't unlock it.
+- **A chart reads back from its saved text just as it was,** still handed in if it was. No saved text, however damaged, gives a chart that breaks the first two rules (`sheet.stet`). Storing that text, and making a surprise again from its seed, are only tested.
 
 In the checker (`checker.stet`):
 
@@ -102,41 +104,39 @@ In the checker (`checker.stet`):
 - **Easing is called reversed just when the rule above says so.** A chart with no tick on the wrong side of its even place is never reversed. Against an even original, nothing is called reversed or too even. Against any other, a stray chart with every tick on the wrong side, at least a quarter as far out, always is. The ticks that are pulled the other way are found exactly. Putting them into words is only tested.
 - **Spacing is called too even just when the rule above says so.** A chart whose steps are at least as uneven as the original's is never called too even.
 - **Only a pass scores 100,** and every pass does. The rest score from 0 to 99, and their exact figure is only tested.
-- **The notes have just the names that the checker found,** and a chart that fails gets at least one (`remarks.stet`). So does the list of qualities that pairs are offered for.
+- **The notes have just the names that the checker found,** and a chart that fails gets at least one (`remarks.stet`). Pairs are offered for just the qualities that it found wrong, so there are none for ticks out of place.
 
 In a studio shot's link (`link.stet`, `timing.stet`). The link's *code* is what follows its #.
 
 - **A shot gets a code just when it keeps the limits and an untouched chart wouldn't pass it,** and that code reads back as exactly its title, hint, scene and chart.
 - **Whatever a code holds, it gives a shot that keeps those same rules, or nothing.** So the first two rules of the desk hold for every studio shot. A shot has only one code, so two codes match just when their shots do.
-- **A code that's cut short anywhere, or has any one byte changed, gives nothing.** Heavier garbling is caught by a 32-bit checksum, which would miss about one case in four billion.
+- **A code that's cut short anywhere, or has any one byte changed, gives nothing.** That isn't proved of heavier garbling, where the checksum would miss about one case in four billion.
 
 In a draft (`blank.stet`, `rhythm.stet`):
 
-- **A new chart has the frames and in-betweens that are asked for, and changing the frames moves no tick.** An untouched chart's holds become an untouched chart's. That those are even is only tested, at every size.
-- **Other holds become their rounded shares whenever those add up and leave every drawing a frame.** Either way, the holds add up, every drawing keeps a frame, and no frame could be passed to another drawing to bring the two closer to their shares. A hold that was longer than another never becomes the shorter. Which drawing is picked on a tie is only tested.
-- **A chart that's worked to its own length comes back just as it was.** So coming back to a row's first length gives back its holds. That the page works from the row's first chart is only tested.
+- **A new chart has the frames and in-betweens that are asked for, and changing the frames moves no tick.** Untouched holds stay untouched at the new length.
+- **Holds that you've set are stretched in proportion.** Each is rounded to the nearest frame, if they then add up and every drawing keeps a frame. If not, they're as close to their shares as those two rules allow. A hold that was longer than another never becomes the shorter, but equal holds can become unequal. Which drawing is picked on a tie is only tested.
+- **Trying other lengths in a row, and coming back to the first, gives back your holds.** What's proved is that stretching a chart to its own length changes nothing. It's only tested that the page remembers the chart that you began with.
 
 In eye training:
 
 - **A pair differs in just one quality:** which way its ticks lean, how uneven its steps are, or its holds. The other two measure exactly the same, as do the numbers of drawings and frames (`pairs.stet`).
 - **The two clips are given the two charts of one pair,** which is at the round's level and in its quality. The right answer is the clip with the chart that's asked for, and answering doesn't change either chart (`round.stet`).
-- **The difference shrinks only after two right answers in a row, and grows after a miss.** At the finest level it can't shrink, and at the widest it can't grow (`staircase.stet`). Each level's difference is smaller than the last's (`pairs.stet`). Only a pair's first answer counts, a round can't move on without one, and a new round keeps the level and the streak that it's given (`round.stet`).
+- **In each quality, the difference shrinks only after two right answers in a row, and grows after a miss.** At the finest level it can't shrink, and at the widest it can't grow (`staircase.stet`). Each level's difference is smaller than the last's, though for holds that's as a ratio, and not always in frames (`pairs.stet`). Only a pair's first answer counts, a round can't move on without one, and a new round keeps the level and the streak that it's given (`round.stet`).
 
 In the logbook (`progress.stet`):
 
 - **A new take reads "Passed" just when the chart passed,** and has the checker's score and faults. Adding it changes no other take and no level, and a shot's best score is the highest of its own takes. Those are the ones with its title, or for a studio shot its code.
 - **A take at a studio shot changes no other shot's best score,** whatever their titles, and no other shot's take changes its own.
 - **An answer moves only its own quality's level,** by the rule above. It leaves the other two, and the takes.
-- **Erasing the logbook and the desk, or removing a studio shot, runs only after a yes** in a dialog (`app.stet`). This proof relies on Stet's experimental model of pages.
+- **Erasing the logbook and the desk, or removing a studio shot, runs only after a yes** in a dialog (`app.stet`). It's only tested that the shot that goes is the one that you were asked about. This proof relies on Stet's experimental model of pages.
 
 ### Only tested
-
-Apart from that last one, the proofs stop at the files of rules. They don't cover what the page passes to those rules, or what it draws from their answers.
 
 - That an untouched chart is called too even on every set and surprise shot, and so that none of them is even. That's tried on all the set shots, and on 5,000 surprise ones.
 - That each button, drag and key asks for the change that you meant, which drawing gives up or gains the frame, and that Undo works.
 - That a reload changes no chart and nothing in the logbook, that two tabs keep the latest change to each shot, and that erasing clears the desk. That damage costs only what's damaged, and is reported.
-- That "Copy link" is given the draft that's on the screen, that the page reads the code from its address just once, and the reasons that it gives for refusing a link.
+- That "Copy link" is given the draft that's on the screen, that the page reads the code from its address just once, and the reasons that it gives for refusing a link. REVIEWS.md has a case where the link and the screen differ.
 - What ends a row of changes to the frames, and that each is one step to undo. Changes are made at random, and compared with a plain model of the row.
 - That adding, working on or removing a studio shot changes no other shot's chart. Two tabs do those at random, and are compared with a plain model of the list.
 - The sentence about a studio shot's steps, and that 30 studio shots can be reached on a phone.
