@@ -101,7 +101,7 @@ In the checker (`checker.stet`):
 
 - **A chart passes just when every tick is within 5%, no tick jerks, and every hold is exact.** "Wrong holds" is found just when a hold differs, and ticks that are all within 5% are never called reversed or too even. The stray ticks and the wrong holds are counted exactly.
 - **A jerk is found just when the rule above says so.** It's the worst one, and it costs exactly one tick. A chart with the right holds and every tick within 1% always passes.
-- **Easing is called reversed just when the rule above says so.** A chart with no tick on the wrong side of its even place is never reversed. Against an even original, nothing is called reversed or too even. Against any other, a stray chart with every tick on the wrong side, at least a quarter as far out, always is. The ticks that are pulled the other way are found exactly. Putting them into words is only tested.
+- **Easing is called reversed just when the rule above says so.** A chart with no tick on the wrong side of its even place is never reversed. Against an even original, nothing is called reversed or too even. Against any other, a stray chart with every tick on the wrong side, at least a quarter as far out, is always called reversed. The ticks that are pulled the other way are found exactly. Putting them into words is only tested.
 - **Spacing is called too even just when the rule above says so.** A chart whose steps are at least as uneven as the original's is never called too even.
 - **Only a pass scores 100,** and every pass does. The rest score from 0 to 99, and their exact figure is only tested.
 - **The notes have just the names that the checker found,** and a chart that fails gets at least one (`remarks.stet`). Pairs are offered for just the qualities that it found wrong, so there are none for ticks out of place.
