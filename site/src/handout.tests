@@ -1,19 +1,11 @@
 import test_tabs { BrowserTab, css, open_tab }
 import ./helpers {
-  hand_in, holds, link_to, logbook, open_shot_name, set_holds, studio_shots, time_cut_12,
+  copied_link, hand_in, holds, link_to, logbook, open_shot_name, set_holds, studio_shots,
+  time_cut_12,
 }
 import ./timing { cut_12 }
 
 with test_tabs
-
-// Copies the link, and gives it from the end of its host, as a tab is opened.
-fn copied_link(tab: BrowserTab) -> Text {
-  tab.click("Copy link")
-  address = tab.value("Link")
-  expect tab.copied() == address and tab.is_visible("Copied. Send it to your apprentices.")
-  (_, some(rest)) = address.cut_text("://") else panic("it isn't a whole address")
-  "/{rest.cut('/').1 else panic("it has no path")}"
-}
 
 // Asks for a link, which mustn't be given, and returns the reasons.
 fn refusal(tab: BrowserTab) -> List<Text> {

@@ -147,6 +147,15 @@ pub fn warnings(tab: BrowserTab) -> List<Text> { tab.texts(css(".alert p")) }
 
 pub fn link_to(timing: Timing) -> Text { "/#{code_of(timing)}" }
 
+// Copies the link, and gives it from the end of its host, as a tab is opened.
+pub fn copied_link(tab: BrowserTab) -> Text {
+  tab.click("Copy link")
+  address = tab.value("Link")
+  expect tab.copied() == address and tab.is_visible("Copied. Send it to your apprentices.")
+  (_, some(rest)) = address.cut_text("://") else panic("it isn't a whole address")
+  "/{rest.cut('/').1 else panic("it has no path")}"
+}
+
 // The number, the title and any mark of each shot after the surprise.
 pub fn studio_shots(tab: BrowserTab) -> List<Text> {
   tab.texts(css("nav button:nth-child(n + 10) :is(.name, .best)"))
