@@ -27,6 +27,8 @@ A drill for apprentice animators, named after the job of drawing the frames betw
 
 A senior can time a shot of their own under **Set a shot,** and hand it out by link.
 
+Undo and Redo call off any drag for good, on the desk or in a draft, and then act. Nothing moves again until it's picked up afresh.
+
 The logbook lists your takes. The Help button has a primer on charts, and the keyboard's shortcuts.
 
 With "reduce motion" set, a motion starts only by Play, or by a shortcut that Help lists as playing something. Anything else that would start one leaves it paused at its start. That includes the Original, Mine and Both buttons, and coming back to a screen that was left playing.
@@ -35,7 +37,7 @@ With "reduce motion" set, a motion starts only by Play, or by a shortcut that He
 
 **Timing one.** A studio shot has a title of 1 to 40 characters, a hint of up to 200, one of the four scenes, 12 to 48 frames and 1 to 7 in-betweens. Spaces at the ends of the title and the hint are dropped. Changing the in-betweens evens the ticks and the holds. The draft lasts until a reload, and never changes the desk or the logbook.
 
-"Copy link" copies a link and shows it. A shot that's outside the limits, or that an untouched chart would pass, gets none, and the page says why.
+"Copy link" copies a link and shows it. Once no button or finger is down, that holds just the chart that's on the screen. A shot that's outside the limits, or that an untouched chart would pass, gets none, and the page says why.
 
 **Changing the frames** stretches or squeezes the holds in proportion, and moves no tick. A hold's *share* is its length times the new frames, divided by the old. Each hold, the key poses' included, becomes its share rounded to the nearest frame, and an exact half rounds up.
 
@@ -134,9 +136,9 @@ In the logbook (`progress.stet`):
 ### Only tested
 
 - That an untouched chart is called too even on every set and surprise shot, and so that none of them is even. That's tried on all the set shots, and on 5,000 surprise ones.
-- That each button, drag and key asks for the change that you meant, which drawing gives up or gains the frame, and that Undo works.
+- That each button, drag and key asks for the change that you meant, which drawing gives up or gains the frame, and that Undo and Redo work, in the middle of a drag too.
 - That a reload changes no chart and nothing in the logbook, that two tabs keep the latest change to each shot, and that erasing clears the desk. That damage costs only what's damaged, and is reported.
-- That "Copy link" is given the draft that's on the screen, that the page reads the code from its address just once, and the reasons that it gives for refusing a link. REVIEWS.md has a case where the link and the screen differ.
+- That "Copy link" is given the draft that's on the screen, even after a drag is interrupted, that the page reads the code from its address just once, and the reasons that it gives for refusing a link.
 - What ends a row of changes to the frames, and that each is one step to undo. Changes are made at random, and compared with a plain model of the row.
 - That adding, working on or removing a studio shot changes no other shot's chart. Two tabs do those at random, and are compared with a plain model of the list.
 - The sentence about a studio shot's steps, and that 30 studio shots can be reached on a phone.

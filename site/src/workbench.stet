@@ -75,14 +75,14 @@ pub helper workbench(attempt: Attempt, is_on_screen: Bool, on.change: Attempt) {
   }
 
   pub fn undo_change() {
-    cancel_drag()
+    let_go()
     var changed = copy attempt
     @history.undo(edit changed)
     on.change(changed)
   }
 
   pub fn redo_change() {
-    cancel_drag()
+    let_go()
     var changed = copy attempt
     @history.redo(edit changed)
     on.change(changed)
