@@ -1,6 +1,6 @@
 import random
 import test_tabs { BrowserTab, css, open_blank_tab, open_tab, wait }
-import ./helpers { answer, hand_in }
+import ./helpers { answer, hand_in, logbook, warnings }
 
 with test_tabs
 
@@ -229,4 +229,83 @@ test "an answer moves the newest saved level, even if the tab hasn't heard of it
   tab.store(:local, "progress", three_levels, is_heard: false)
   answer(tab, is_right: false)
   expect tab.texts(css(".qualities small")) == ["Level 2 of 8", "Level 5 of 8", "Level 7 of 8"]
+}
+
+const unreadable = "The saved logbook couldn't be read, so it starts empty."
+
+const not_set_aside =
+  "Its text couldn't be set aside, so it stays where it is. This browser's storage may be full."
+
+// Hands in some charts, cuts the saved logbook short, reloads, and returns the damaged text.
+fn damage_after(tab: BrowserTab, takes: Int) -> Text {
+  for _ in 0..takes {
+    for label in ["Hand it in", "Revise it"] { tab.click(label) }
+  }
+
+  sound = tab.stored(:local, "progress") else panic("it wasn't saved")
+  damaged = sound.first_bytes(sound.size - 1)
+  tab.store(:local, "progress", damaged)
+  tab.reload()
+  damaged
+}
+
+fn erase_logbook(tab: BrowserTab) {
+  for label in ["Logbook", "Erase the logbook", "Erase", "Rebuild a shot"] { tab.click(label) }
+}
+
+// The notice about a failed save has a "Dismiss" too.
+fn dismiss(tab: BrowserTab) { tab.click(css(".alert.warning button")) }
+
+fn stored_texts(tab: BrowserTab) -> List<Text> {
+  tab.stored_keys(:local).filter_map(key => tab.stored(:local, key))
+}
+
+test "a second damaged logbook is kept beside the first, and both outlast erasing" {
+  tab = open_tab("/")
+  first = damage_after(tab, 6)
+  dismiss(tab)
+  second = damage_after(tab, 1)
+  dismiss(tab)
+  for _ in 0..2 {
+    expect tab.stored(:local, "progress.unread") == first
+    expect tab.stored(:local, "progress.unread.2") == second and warnings(tab) == []
+    tab.click("Hand it in")
+    erase_logbook(tab)
+  }
+}
+
+test "if the browser saves nothing, a damaged logbook stays where it is, and the page says so" {
+  tab = open_tab("/")
+  damaged = damage_after(tab, 6)
+  expect warnings(tab) == [unreadable]
+  tab.set_storage_full(true)
+  if each(false, true) { erase_logbook(tab) } else { dismiss(tab) }
+  expect tab.stored(:local, "progress") == damaged
+  expect warnings(tab)[..2] == [unreadable, not_set_aside]
+
+  tab.set_storage_full(false)
+  dismiss(tab)
+  expect tab.stored(:local, "progress.unread") == damaged and not tab.is_visible(unreadable)
+}
+
+// Chromium gives a site this many characters, keys included.
+const quota = 5 * 1024 * 1024
+
+test "with room for a new logbook but not for a copy, a damaged one stays where it is" {
+  set_time_limit(120s)
+  tab = open_tab("/")
+
+  // This moves the test to Chromium, since the simulated browser has no quota.
+  _ = tab.bounding_box(css("main"))
+  damaged = damage_after(tab, 6)
+  used = (tab.stored_keys(:local) + stored_texts(tab)).sum(text => text.size)
+  tab.store(:local, "filler", "x".repeat(quota - used - "filler".size - 400))
+  match each("Dismiss", "Erase", "Hand it in") {
+    "Dismiss" => dismiss(tab)
+    "Erase" => erase_logbook(tab)
+    else => tab.click("Hand it in")
+  }
+
+  expect tab.stored(:local, "progress") == damaged
+  expect warnings(tab) == [unreadable, not_set_aside]
 }
