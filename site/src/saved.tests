@@ -288,18 +288,19 @@ test "if the browser saves nothing, a damaged logbook stays where it is, and the
   expect tab.stored(:local, "progress.unread") == damaged and not tab.is_visible(unreadable)
 }
 
-// Chromium gives a site this many characters, keys included.
-const quota = 5 * 1024 * 1024
+// The simulated browser has no quota, and asking about layout moves a test to Chromium. That gives
+// a site 5 MiB of characters, keys included.
+fn leave_free(tab: BrowserTab, characters: Int) {
+  _ = tab.bounding_box(css("main"))
+  used = (tab.stored_keys(:local) + stored_texts(tab)).sum(text => text.size)
+  tab.store(:local, "filler", "x".repeat(5 * 1024 * 1024 - used - "filler".size - characters))
+}
 
 test "with room for a new logbook but not for a copy, a damaged one stays where it is" {
   set_time_limit(120s)
   tab = open_tab("/")
-
-  // This moves the test to Chromium, since the simulated browser has no quota.
-  _ = tab.bounding_box(css("main"))
   damaged = damage_after(tab, 6)
-  used = (tab.stored_keys(:local) + stored_texts(tab)).sum(text => text.size)
-  tab.store(:local, "filler", "x".repeat(quota - used - "filler".size - 400))
+  leave_free(tab, 400)
   match each("Dismiss", "Erase", "Hand it in") {
     "Dismiss" => dismiss(tab)
     "Erase" => erase_logbook(tab)
@@ -307,5 +308,78 @@ test "with room for a new logbook but not for a copy, a damaged one stays where 
   }
 
   expect tab.stored(:local, "progress") == damaged
+  expect warnings(tab) == [unreadable, not_set_aside]
+}
+
+test "no damaged logbook's text is ever lost, whatever two tabs do as room comes and goes" {
+  set_time_limit(120s)
+  tabs = [open_tab("/"), open_tab("/")]
+  var rng = random.new(each(0..8)), damaged = List<Text>(), is_full = false
+  for _ in 0..40 {
+    tab = tabs[rng.below(2)]
+    is_damaged = damaged.any(text => tab.stored(:local, "progress") == text)
+    match rng.below(10) {
+      0 | 1 => if not is_damaged {
+        damaged.push("\{\"takes\":[{damaged.size}")
+        tab.store(:local, "progress", damaged.last(), is_heard: rng.below(2) == 0)
+      }
+      2 | 3 => {
+        is_full = not is_full
+        for either in tabs { either.set_storage_full(is_full) }
+      }
+      4 => tab.reload()
+      5 => tab.click(if tab.is_visible("Revise it") { "Revise it" } else { "Hand it in" })
+      6 => {
+        tab.click("Train your eye")
+        _ = guess(tab)
+        tab.click(if tab.is_visible("Next pair") { "Next pair" } else { "Another round" })
+        tab.click("Rebuild a shot")
+      }
+      choice => {
+        if choice == 7 {
+          erase_logbook(tab)
+          expect logbook(tab) == []
+        } else if tab.is_visible(unreadable) {
+          dismiss(tab)
+        } else {
+          continue
+        }
+
+        // The text stays just when there's no room, and only then is there a warning about it.
+        stays = is_damaged and is_full
+        expect damaged.any(text => tab.stored(:local, "progress") == text) == stays
+        expect tab.is_visible(unreadable) == stays and tab.is_visible(not_set_aside) == stays
+      }
+    }
+
+    kept = stored_texts(tab)
+    expect damaged.filter(text => not kept.has(text)) == []
+  }
+}
+
+test "a take that was waiting for room is saved once the damaged logbook has been set aside" {
+  tab = open_tab("/")
+  damaged = damage_after(tab, 1)
+  tab.set_storage_full(true)
+  tab.click("Hand it in")
+  tab.set_storage_full(false)
+  if each(false, true) { dismiss(tab) }
+  for label in ["Next shot", "Hand it in"] { tab.click(label) }
+  expect not tab.is_visible(unreadable)
+  tab.reload()
+  expect logbook(tab).size == 2 and tab.stored(:local, "progress.unread") == damaged
+}
+
+test "after a save has failed, erasing keeps a damaged logbook that the tab hasn't read" {
+  set_time_limit(120s)
+  tab = open_tab("/")
+  tab.set_storage_full(true)
+  tab.click("Hand it in")
+  tab.set_storage_full(false)
+  damaged = "\{".repeat(1000)
+  tab.store(:local, "progress", damaged)
+  leave_free(tab, 400)
+  erase_logbook(tab)
+  expect tab.stored(:local, "progress") == damaged and logbook(tab) == []
   expect warnings(tab) == [unreadable, not_set_aside]
 }
