@@ -78,7 +78,9 @@ On a studio shot, the notes say that the original's steps "grow", "shrink", "gro
 - After a reload or on a later visit, every shot has the chart that it had, still handed in if it was. The surprise shot is the same one, and the shot that was last opened, in any tab, is open. Coming back logs no take. Undo's history and the round aren't kept.
 - With two tabs, the latest change to each shot is kept, and work on one shot never overwrites another's chart. Each tab follows the other's changes, and a change to its open shot ends its Undo and any drag.
 - Erasing the logbook clears the desk too. It deals a new surprise, and opens the first shot. Studio shots stay listed.
-- If the logbook or a chart can't be read, or the chart breaks a rule, only that starts afresh. The page says so until that's dismissed, or something new is saved in its place. A surprise stays the same shot as long as its seed can be read. A damaged logbook's text is moved to "progress.unread", where it stays even after erasing, and the page can't restore it.
+- If the logbook or a chart can't be read, or the chart breaks a rule, only that starts afresh. The page says so until that's dismissed, or something new is saved in its place. A surprise stays the same shot as long as its seed can be read.
+- The page never destroys a damaged logbook's text, and can't restore it. Dismissing, erasing or the next save moves it whole to "progress.unread", or if that holds another text, to "progress.unread.2" and so on. It stays there even after erasing.
+- If the browser has no room for that copy, the text stays where it is, and the page says so. No take or level is saved until it has been moved, and "Dismiss" tries again.
 - If the browser won't save a chart or a studio shot, it stays on the desk until a reload, and the page says so.
 - A studio shot is kept in the name of its storage key, and its chart is the key's value. So damage to that value costs only the chart. If the name itself is damaged, the shot is lost until its link is opened again, and the page says so.
 - If another tab removes the shot that's open, shot 1 opens.
@@ -138,6 +140,7 @@ In the logbook (`progress.stet`):
 - That an untouched chart is called too even on every set and surprise shot, and so that none of them is even. That's tried on all the set shots, and on 5,000 surprise ones.
 - That each button, drag and key asks for the change that you meant, which drawing gives up or gains the frame, and that Undo and Redo work, in the middle of a drag too.
 - That a reload changes no chart and nothing in the logbook, that two tabs keep the latest change to each shot, and that erasing clears the desk. That damage costs only what's damaged, and is reported.
+- That a damaged logbook's text is never lost. Two tabs dismiss, erase and save at random, as storage fills and empties.
 - That "Copy link" is given the draft that's on the screen, even after a drag is interrupted, that the page reads the code from its address just once, and the reasons that it gives for refusing a link.
 - What ends a row of changes to the frames, and that each is one step to undo. Changes are made at random, and compared with a plain model of the row.
 - That adding, working on or removing a studio shot changes no other shot's chart. Two tabs do those at random, and are compared with a plain model of the list.
