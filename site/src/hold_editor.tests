@@ -104,3 +104,24 @@ test "a second finger's drag of an edge isn't lost when the first finger moves" 
   tab.finger_up()
   expect holds(tab) == [2, 7, 5, 8, 2]
 }
+
+test "on a phone, a finger on an edge beside a short hold drags that edge" {
+  set_time_limit(120s)
+  tab = open_tab("/")
+  tab.resize(each(390, 320), 800)
+  for label in ["Shot 8: Over the rooftops", "Pause"] { tab.click(label) }
+  set_holds(tab, [6, 3, 3, 2, 1, 2, 3, 4])
+  frame = tab.bounding_box(css("#strip")).width / 36.0
+  for (from, to, expected) in [
+    (14.0, 12.0, [6, 3, 2, 1, 3, 2, 3, 4, 12]),
+    (14.0, 16.0, [6, 3, 3, 4, 1, 1, 2, 4, 12]),
+    (15.0, 17.0, [6, 3, 3, 2, 3, 1, 2, 4, 12]),
+  ] {
+    expect holds(tab) == [6, 3, 3, 2, 1, 2, 3, 4, 12]
+    tab.finger_down(css("#strip"), from * frame, 14.0)
+    tab.finger_move(css("#strip"), to * frame, 14.0)
+    tab.finger_up()
+    expect holds(tab) == expected
+    tab.click("Undo")
+  }
+}
