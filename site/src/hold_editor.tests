@@ -1,3 +1,4 @@
+import random
 import test_tabs { css, open_tab }
 import ./helpers { held, holds, set_holds, watch_ball }
 
@@ -124,4 +125,39 @@ test "on a phone, a finger on an edge beside a short hold drags that edge" {
     expect holds(tab) == expected
     tab.click("Undo")
   }
+}
+
+test "however the edges crowd, a press near any of them picks up the nearest" {
+  set_time_limit(120s)
+  tab = open_tab("/")
+  (width, is_finger) = (each(320, 600), each(false, true))
+  tab.resize(width, 1200)
+  for label in ["Set a shot", "Pause"] { tab.click(label) }
+  tab.type("Frames", "48")
+  tab.type("In-betweens", "7")
+  var rng = random.new(width)
+  set_holds(tab, List.filled_by(8, _ => [1, 1, 2, 3][rng.below(4)]))
+
+  strip = css("#strip")
+  (frames, frame) = (holds(tab), tab.bounding_box(strip).width / 48.0)
+  edges = List.filled_by(8, i => F64(frames[..i + 1].sum()) * frame)
+  for _ in 0..30 {
+    x = max(0.0, edges[rng.below(8)] + 16.0 * rng.float() - 8.0)
+    if is_finger {
+      tab.finger_down(strip, x, 14.0)
+    } else {
+      tab.point_at(strip, x, 14.0)
+      tab.pointer_down()
+    }
+
+    held_at = tab.attribute(css(".edge.dragging"), "aria-valuenow")?.to_int()
+      else panic("the edge has no frame")
+    distance = (F64(held_at) * frame - x).abs()
+
+    // A browser places a press to the pixel, so within one of halfway is a tie.
+    expect edges.all(edge => distance <= (edge - x).abs() + 2.0)
+    if is_finger { tab.finger_up() } else { tab.pointer_up() }
+  }
+
+  expect holds(tab) == frames
 }
