@@ -27,7 +27,7 @@ A drill for apprentice animators, named after the job of drawing the frames betw
 
 A senior can time a shot of their own under **Set a shot,** and hand it out by link.
 
-Undo and Redo call off any drag for good, on the desk or in a draft, and then act. Nothing moves again until it's picked up afresh.
+Where the edges between holds crowd, a press by finger or mouse picks up the nearest. Undo and Redo call off any drag for good, on the desk or in a draft, and then act. Nothing moves again until it's picked up afresh.
 
 The logbook lists your takes. The Help button has a primer on charts, and the keyboard's shortcuts.
 
@@ -139,6 +139,7 @@ In the logbook (`progress.stet`):
 
 - That an untouched chart is called too even on every set and surprise shot, and so that none of them is even. That's tried on all the set shots, and on 5,000 surprise ones.
 - That each button, drag and key asks for the change that you meant, which drawing gives up or gains the frame, and that Undo and Redo work, in the middle of a drag too.
+- That a press picks up the nearest edge, to within a pixel.
 - That a reload changes no chart and nothing in the logbook, that two tabs keep the latest change to each shot, and that erasing clears the desk. That damage costs only what's damaged, and is reported.
 - That a damaged logbook's text is never lost. Two tabs dismiss, erase and save at random, as storage fills and empties.
 - That "Copy link" is given the draft that's on the screen, even after a drag is interrupted, that the page reads the code from its address just once, and the reasons that it gives for refusing a link.

@@ -1,6 +1,6 @@
 .total { margin-inline-start: auto; font-variant-numeric: tabular-nums }
 .total b { color: var(--graphite) }
-.strip { position: relative; display: grid; gap: 3px; margin-top: 4px; color: var(--red) }
+.strip { position: relative; display: grid; gap: 3px; margin-top: 4px; color: var(--red); container-type: inline-size }
 .playhead { position: absolute; inset-block: -3px; background: #f2b32e70; border-radius: 2px; pointer-events: none }
 
 .edge {
@@ -11,6 +11,17 @@
   translate: -50%;
   cursor: ew-resize;
   outline: none;
+  pointer-events: none;
+}
+
+/* Only this part takes a press. It stops halfway to the next edge, so the nearest one gets it. */
+.edge::before {
+  content: "";
+  position: absolute;
+  inset-block: 0;
+  left: max(0px, 50% - var(--room-before));
+  right: max(0px, 50% - var(--room-after));
+  pointer-events: auto;
 }
 
 .edge::after {

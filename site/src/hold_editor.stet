@@ -2,7 +2,7 @@
 import icons { Icon }
 import page
 import extra/panes/divider { Divider }
-import ./chart { percent }
+import ./chart { Chart, percent }
 import ./exposure { Exposure, share }
 import ./workbench { workbench }
 
@@ -77,6 +77,8 @@ view Edge(bench: workbench, drawing: Int, frame: Int) {
   <Divider
     class="edge"
     style.left="{share(bench.chart, frame)}%"
+    style.--room-before="{room_across(bench.chart, drawing - 1)}cqw"
+    style.--room-after="{room_across(bench.chart, drawing)}cqw"
     label="Frames before drawing {bench.chart.label(drawing)}"
     size={frame}
     least={drawing}
@@ -87,6 +89,12 @@ view Edge(bench: workbench, drawing: Int, frame: Int) {
     on.move={follow(value)}
     on.release={bench.drop(:edge(drawing))}
   />
+}
+
+// How far across a drawing's hold a press is nearest to the edge on one side, as a percentage of
+// the strip. An in-between has an edge on both sides, and a key pose on only one.
+fn room_across(chart: Chart, drawing: Int) -> F64 {
+  if chart.is_in_between(drawing) { share(chart, chart.holds()[drawing]) / 2.0 } else { 100.0 }
 }
 
 view Stepper(bench: workbench, drawing: Int, label: Str, tick: Int, hold: Int) {
