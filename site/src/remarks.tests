@@ -127,3 +127,21 @@ test "even ticks score 70% on two studio shots that each have one of them in pla
   shot = studio_shot(each([10, 20, 60, 90], [10, 40, 50, 90]), [6, 2, 2, 2, 2, 10])
   expect marked_on(shot, [20, 40, 60, 80]).0 == 70
 }
+
+// What the notes say that a studio shot's steps do, when its untouched chart is handed in.
+fn steps_told(ticks: [Int]) -> Text {
+  shot = studio_shot(ticks, List.filled(ticks.size + 2, 4))
+  remark = remarks_on(check_chart(shot.original.evened(), shot.original), shot)[0]
+  expect remark.title == "Spacing too even"
+  told = remark.detail.strip_prefix("The original's steps ") else panic("it doesn't tell of steps")
+  told.cut('.').0
+}
+
+test "steps that wobble by a point aren't said to turn, though a point at a time adds up" {
+  expect steps_told([13, 25, 50]) == "grow"
+  expect steps_told([50, 75, 87]) == "shrink"
+  expect steps_told([13, 25, 50, 75, 88]) == "grow and then shrink"
+  expect steps_told([9, 19, 30, 42, 55, 69, 84]) == "grow"
+  expect steps_told([14, 26, 50]) == "shrink and then grow"
+  expect steps_told([10, 30, 49, 67]) == "vary"
+}
