@@ -145,3 +145,51 @@ test "steps that wobble by a point aren't said to turn, though a point at a time
   expect steps_told([14, 26, 50]) == "shrink and then grow"
   expect steps_told([10, 30, 49, 67]) == "vary"
 }
+
+test "rounding to whole percents never turns a motion that only speeds up or slows down" (
+  seed: Int,
+) {
+  var rng = random.new(seed)
+  for _ in 0..20 {
+    // Each step is the same as the last or longer, and the last is clearly the longest.
+    var lengths: List<Int> = [20]
+    for _ in 0..rng.below(7) { lengths.push(lengths[lengths.size - 1] + rng.below(4)) }
+    lengths.push(2 * lengths[lengths.size - 1])
+    for (steps, shape) in [(lengths, "grow"), (lengths.reversed(), "shrink")] {
+      ticks =
+        List.filled_by(steps.size - 1, i => (200 * steps[..i + 1].sum() / steps.sum() + 1) / 2)
+      expect describe_steps(Chart.written(ticks, List.filled(ticks.size + 2, 1))) == shape
+    }
+  }
+}
+
+// Whether a step has one that's at least 2 points shorter before it, and another after it.
+fn has_peak(steps: [Int]) -> Bool {
+  List.filled_by(steps.size, i => i).any(i => {
+    steps[..i].any(it => it <= steps[i] - 2) and steps[i + 1..].any(it => it <= steps[i] - 2)
+  })
+}
+
+test "the steps are said to turn just where they have a peak or a dip of 2 points" (seed: Int) {
+  var rng = random.new(seed)
+  for _ in 0..50 {
+    // These are near even spacing, where a point either way decides it.
+    (count, reach) = (2 + rng.below(7), 1 + rng.below(3))
+    ticks = List.filled_by(count - 1, i => 100 * (i + 1) / count + rng.below(reach + 1))
+    steps = marks.gaps([0] + ticks + [100])
+    flipped = steps.map(step => -step)
+
+    // With a plunge at the end, any rise makes a peak.
+    plunge = -1000
+    shape = match (has_peak(steps), has_peak(flipped)) {
+      (true, true) => "vary"
+      (true, false) => "grow and then shrink"
+      (false, true) => "shrink and then grow"
+      _ if has_peak(steps + [plunge]) => "grow"
+      _ if has_peak(flipped + [plunge]) => "shrink"
+      else => "vary"
+    }
+
+    expect describe_steps(Chart.written(ticks, List.filled(count + 1, 1))) == shape
+  }
+}
