@@ -71,7 +71,7 @@ A tick *jerks* if the step after it is more than 5 percentage points longer than
 
 The notes, the offer of pairs and new logbook entries all follow this, on every shot. A take that's already logged keeps the names that it was given.
 
-On a studio shot, the notes say that the original's steps "grow", "shrink", "grow and then shrink", "shrink and then grow" or else "vary", in place of how it moves. Equal neighboring steps are ignored. A pass says only "Passed."
+On a studio shot, the notes say that the original's steps "grow", "shrink", "grow and then shrink", "shrink and then grow" or else "vary", in place of how it moves. A wobble of 1 point never counts. The steps begin to grow at one that's at least 2 points longer than the shortest since they began to shrink, and to shrink at one that's at least 2 points shorter than the longest since they began to grow. Until either has happened, that's measured from the first step on. A pass says only "Passed."
 
 ## What's kept in the browser
 

@@ -51,13 +51,21 @@ fn describe_original(shot: Shot) -> Text {
   "The original {ease.motion}, so its ticks crowd {ease.crowding}."
 }
 
+// Ticks are whole percents, so rounding alone can make steps differ by one point.
+const least_turn = 2 * percent
+
 fn describe_steps(chart: Chart) -> Text {
   steps = marks.gaps(chart.ticks)
-  var trends = List<Text>()
-  for i in 1..steps.size {
-    if steps[i] == steps[i - 1] { continue }
-    trend = if steps[i] > steps[i - 1] { "grow" } else { "shrink" }
-    if trends.last() != trend { trends.push(trend) }
+  var trends = List<Text>(), trend_start = 0
+  for i, step in steps {
+    earlier = steps[trend_start..i]
+    if trends.last() != "grow" and earlier.any(it => step >= it + least_turn) {
+      trends.push("grow")
+      trend_start = i
+    } else if trends.last() != "shrink" and earlier.any(it => step <= it - least_turn) {
+      trends.push("shrink")
+      trend_start = i
+    }
   }
 
   if 1 <= trends.size <= 2 { trends.join(" and then ") } else { "vary" }
