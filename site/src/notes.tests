@@ -1,5 +1,5 @@
 // The first shot's original has ticks at 45, 75 and 92, and holds of 6, 3, 3, 3 and 9.
-import test_tabs { BrowserTab, css, open_tab, wait }
+import test_tabs { BrowserTab, css, open_blank_tab, open_tab, wait }
 import ./helpers { ball_percent, counter, hand_in, held, set_holds, set_ticks, ticks, watch_ball }
 
 with test_tabs
@@ -257,4 +257,37 @@ test "Undo neither unlocks a chart that's handed in, nor hands in one that's bee
   tab.click("Revise it")
   tab.press_in("Tick 1", "ctrl+z")
   expect ticks(tab) == [30, 50, 75] and tab.count(css(".stamp, .original")) == 0
+}
+
+// Its ticks crowd toward A, but its holds slow it down: 16, 15 and then 12% a frame.
+const surprise_30 =
+  `{"seed":30,"chart":{"ticks":[0,250,500,750,1000],"edges":[0,8,9,11,15,24]},"is_handed_in":false}`
+
+test "the notes on a surprise shot say only where its ticks crowd" {
+  tab = open_blank_tab()
+  tab.store(:local, "desk/Surprise shot", surprise_30)
+  tab.visit("/")
+  tab.click("Shot 9: Surprise shot")
+  (places, note) = each<(List<Int>, Text)>(
+    (
+      [25, 50, 75],
+      "Spacing too even. The original's ticks crowd toward A. Yours are too alike, which looks mechanical.",
+    ),
+    (
+      [48, 78, 94],
+      "Reversed easing. The original's ticks crowd toward A. Yours go the opposite way.",
+    ),
+    ([6, 22, 52], "Passed."),
+  )
+  hand_in(tab, places, [])
+  expect tab.texts(css(".remark")) == [note]
+  expect tab.texts(css(".answer")).map(text => text.replace("Original: ", ""))
+    == ["0% for 8", "6% for 1", "22% for 2", "52% for 4", "100% for 9"]
+}
+
+test "a pass on a set shot says how it moves" {
+  tab = open_tab("/")
+  tab.click("Shot 2: The big drum")
+  hand_in(tab, [10, 25, 55], [8, 3, 2, 2])
+  expect tab.texts(css(".remark")) == ["Passed. It starts slowly and speeds up, just as it should."]
 }
