@@ -2,7 +2,7 @@ import random
 import ./chart { Chart }
 import ./checker { check_chart }
 import ./link { received }
-import ./shots { reel }
+import ./shots { Ease, reel }
 import ./surprise { surprise_shot }
 import ./timing { Timing, cut_12 }
 
@@ -191,5 +191,28 @@ test "the steps are said to turn just where they have a peak or a dip of 2 point
     }
 
     expect describe_steps(Chart.written(ticks, List.filled(count + 1, 1))) == shape
+  }
+}
+
+// Whether the in-betweens are seen to move so, by the distance that each covers in a frame.
+fn moves_as(chart: Chart, ease: Ease) -> Bool {
+  (steps, holds) = (marks.gaps(chart.ticks), chart.holds())
+  speeds = List.filled_by(steps.size - 1, i => F64(steps[i + 1]) / F64(holds[i + 1]))
+  (first, last, between) = (speeds[0], speeds[speeds.size - 1], speeds[1..speeds.size - 1])
+  match ease {
+    :slow_out => first < last
+    :slow_in => first > last
+    :slow_ends => between.any(speed => speed > max(first, last))
+    :slow_middle => between.any(speed => speed < min(first, last))
+  }
+}
+
+test "no note says that a shot moves in a way that it doesn't, holds and all" (seed: Int) {
+  for shot in reel + [surprise_shot(seed)] {
+    note = remarks_on(check_chart(shot.original.evened(), shot.original), shot)[0].detail
+    told = Ease.all.filter(ease => note.contains(ease.motion))
+    expect told.all(ease => moves_as(shot.original, ease))
+    expect told.size == (if reel.has(shot) { 1 } else { 0 })
+    expect note.contains("ticks crowd {shot.ease?.crowding else panic("it has no ease")}.")
   }
 }
