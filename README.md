@@ -71,6 +71,8 @@ A tick *jerks* if the step after it is more than 5 percentage points longer than
 
 The notes, the offer of pairs and new logbook entries all follow this, on every shot. A take that's already logged keeps the names that it was given.
 
+On a surprise shot, the notes say only where the ticks crowd, since its holds can change how it moves. A pass says only "Passed."
+
 On a studio shot, the notes say that the original's steps "grow", "shrink", "grow and then shrink", "shrink and then grow" or else "vary", in place of how it moves. A wobble of 1 point never counts. The steps begin to grow at one that's at least 2 points longer than the shortest since they began to shrink, and to shrink at one that's at least 2 points shorter than the longest since they began to grow. Until either has happened, that's measured from the first step on. A pass says only "Passed."
 
 ## What's kept in the browser
@@ -151,7 +153,7 @@ In the logbook (`progress.stet`):
 - That a failed take's row in the logbook has the same names as its notes, and the logbook's totals.
 - That a round is started from its quality's saved level, and that each answer is saved. Two tabs are compared with a plain model of the levels, and so is a tab that was hidden while another saved. That erasing starts the round again.
 - That nothing starts a motion unasked with "reduce motion" set. Buttons and keys are pressed at random on every screen.
-- The surprise shots, and that each set shot has a title of its own.
+- The surprise shots, that each set shot has a title of its own, and that it moves as its notes say.
 - That the rules don't panic, since the proofs are about calls that return. Every pair is made, and the checker is tried on extreme charts.
 
 ### Checked as it runs

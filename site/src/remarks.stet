@@ -48,7 +48,8 @@ pub fn remarks_on(verdict: Verdict, shot: Shot) -> List<Remark> {
 
 fn describe_original(shot: Shot) -> Text {
   ease = shot.ease else return "The original's steps {describe_steps(shot.original)}."
-  "The original {ease.motion}, so its ticks crowd {ease.crowding}."
+  motion = shot.motion() else return "The original's ticks crowd {ease.crowding}."
+  "The original {motion}, so its ticks crowd {ease.crowding}."
 }
 
 // Ticks are whole percents, so rounding alone can make steps differ by one point.

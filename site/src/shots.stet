@@ -30,6 +30,12 @@ pub data Shot {
 
 pub fn Shot.is_studio(self) -> Bool { @code is not none }
 
+// How a set shot looks as it plays. A surprise's holds are drawn at random and can undo its ease,
+// so that's true only of its ticks.
+pub fn Shot.motion(self) -> Str? {
+  if @seed is none { @ease?.motion } else { none }
+}
+
 // The set shots, from the easiest to the hardest.
 pub const reel: List<Shot> = [
   Shot {
