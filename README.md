@@ -6,10 +6,6 @@ A drill for apprentice animators, named after the job of drawing the frames betw
     stet release        # writes the site to site/dist
     sh .ci/run          # proves and tests it
 
-## An open question for the owner
-
-**What should happen when a draft's rounded holds don't fit its new frames?** The ticket rounds each hold by itself. But 4, 2, 2, 3, 7 at 20 frames then gives 4, 2, 2, 3, 8, which is only 19, and a short hold can round to no frames at all. The holds must add up to the shot's frames, and every drawing must keep one, so those two rules win, just where they clash with the rounding. "Changing the frames", below, says how.
-
 ## Rules and limits that the owner has settled
 
 - **A pass after "Revise it" counts,** as a retake does in a studio, though the hand-in showed the original's figures.
@@ -17,6 +13,7 @@ A drill for apprentice animators, named after the job of drawing the frames betw
 - **A skipped pair is no answer, so it's no miss.** Changing quality and back, or reloading, deals a new pair and keeps the streak.
 - **Saved takes are trusted.** A score of 999 that was written by hand is shown as it is.
 - **Saves are safe enough.** Two tabs that save within a few milliseconds may lose one change, and a browser that's killed may lose its last minute.
+- **A draft's rounded holds are mended** when they don't fit its new frames, as "Changing the frames" says below.
 - **A link isn't encrypted, and needs no limit in bytes.** A title's and a hint's characters are counted as a reader would count them.
 
 ## How to use it

@@ -1,5 +1,7 @@
 # Reviews
 
+The four bugs below have since been fixed, and so has the finger that dragged the next edge. The owner has settled that rounded holds are mended, and that the other points stay as they are.
+
 ## 2027-01-08, at ff2e038
 
 Two bugs, both on "Set a shot", and both need Ctrl+Z in the middle of a drag. They were seen in the built page, in Chromium.
