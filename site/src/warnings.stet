@@ -22,7 +22,9 @@ pub view Warnings() {
           <p>"The saved logbook couldn't be read, so it starts empty."</p>
         }
         if saved.is_stuck {
-          <p>"Its text couldn't be set aside, so it stays where it is. This browser's storage may be full."</p>
+          <p>
+            "Its text couldn't be set aside, so it stays where it is. This browser's storage may be full."
+          </p>
         }
         if desk.has_lost_shot {
           <p>"A saved studio shot couldn't be read. Open its link again to get it back."</p>
