@@ -46,7 +46,7 @@ With "reduce motion" set, a motion starts only by Play, or by a shortcut that He
 
 - Two studio shots are the same just when their title, hint, scene and chart all match. A link to one that's listed opens it as it was left.
 - Its chart and best score are its own, whoever shares its title. The logbook puts " (studio)" after the title, and never counts it among the set shots passed.
-- If a link is cut short or garbled, or its shot breaks a rule, the page says "This link doesn't hold a whole shot." and changes nothing.
+- If what follows a link's # is cut short or garbled, or its shot breaks a rule, the page says "This link doesn't hold a whole shot." and changes nothing.
 - A link acts once, so a reload doesn't follow it again.
 - "Next shot" opens the next studio shot, or the surprise after the last.
 - "Remove this shot" asks first, drops the shot and its chart, and opens shot 1. Its takes stay in the logbook, so its mark comes back with its link.
@@ -75,7 +75,7 @@ On a studio shot, the notes say that the original's steps "grow", "shrink", "gro
 ## What's kept in the browser
 
 - After a reload or on a later visit, every shot has the chart that it had, still handed in if it was. The surprise shot is the same one, and the shot that was last opened, in any tab, is open. Coming back logs no take. Undo's history and the round aren't kept.
-- With two tabs, the latest change to each shot is kept, and work on one shot never overwrites another's chart. Each tab follows the other's changes, and a change to its open shot ends its Undo and any drag.
+- With two tabs, the latest change to each shot is kept, and work on one shot never overwrites another's chart. Each tab follows the other's changes, apart from the known limits below, and a change to its open shot's chart ends its Undo and any drag.
 - Erasing the logbook clears the desk too. It deals a new surprise, and opens the first shot. Studio shots stay listed.
 - If the logbook or a chart can't be read, or the chart breaks a rule, only that starts afresh. The page says so until that's dismissed, or something new is saved in its place. A surprise stays the same shot as long as its seed can be read.
 - The page never destroys a damaged logbook's text, and can't restore it. Dismissing, erasing or the next save moves it whole to "progress.unread", or if that holds another text, to "progress.unread.2" and so on. It stays there even after erasing.
@@ -83,6 +83,22 @@ On a studio shot, the notes say that the original's steps "grow", "shrink", "gro
 - If the browser won't save a chart or a studio shot, it stays on the desk until a reload, and the page says so.
 - A studio shot is kept in the name of its storage key, and its chart is the key's value. So damage to that value costs only the chart. If the name itself is damaged, the shot is lost until its link is opened again, and the page says so.
 - If another tab removes the shot that's open, shot 1 opens.
+
+## Known limits
+
+- Where ticks' handles overlap, a press picks up the one on top.
+- If a save fails and another tab then changes the logbook, the first tab's takes aren't saved until it's reloaded, and those handed in meanwhile are lost.
+- If a studio shot's chart is untouched when another tab erases the logbook, Undo can still bring back its earlier charts.
+- Erasing leaves the draft, so "Set a shot" can show the next apprentice an answer until a reload.
+- Changing a draft's frames can make equal holds unequal with no warning, so 6, 2, 2, 2, 2, 10 becomes 8, 3, 3, 2, 2, 12 at 30 frames.
+- Holds that you've set count as untouched if they match an untouched chart's when a row of changes to the frames begins.
+- A link and "Copied." show again when the draft comes back to that shot, though the clipboard may have changed.
+- A link that's cut just after its # adds no shot, and gets no warning.
+- A title can be invisible, such as a lone zero-width space.
+- A note on a studio shot can say "Yours go the opposite way" when both charts' steps grow and then shrink.
+- The warning about a lost studio shot stays until it's dismissed, even after its link has brought the shot back.
+- Once a studio shot is listed, "Next shot" scrolls to the list, which can leave most of the stage off a short screen.
+- With high contrast forced, a handed-in chart and the original are the same color, and their strips of holds lose their dividing lines.
 
 ## The rules that it keeps
 
@@ -165,12 +181,12 @@ In the logbook (`progress.stet`):
 - A difference can't grow forever, so a miss at level 1 leaves it there, and the page says so. Everyone starts at level 2.
 - A key pose's place is fixed, but its hold can be changed, and counts toward the frames.
 - A hold can't differ by less than a frame. So its difference is measured against the usual hold, and goes from 8 frames among twos to 5 frames among fours.
-- The original's chart and the overlay show only while yours is handed in and locked. You can revise it, and each hand-in is logged.
+- The original's chart and the overlay show only while yours is handed in and locked. You can revise it, and each hand-in is logged, unless the logbook can't be saved.
 - Scores and levels are saved in the browser. A right answer counts toward two in a row across rounds and visits. An answer moves the latest saved level. A round starts again if another tab changes that, which a sleeping tab finds out as it wakes.
 - Opening another shot ends Undo. A surprise shot is replaced only when you press "Next shot" on it, or erase the logbook. Its score goes in the logbook, and only the set and studio shots are marked with a best score.
 - One tick or edge is dragged at a time. A second finger takes over, and what the first has done is kept.
 - A character is what a reader would count as one, so a letter with its accents or a joined emoji counts once. Any Unicode space is dropped from the ends. Otherwise titles are compared exactly, so "Cut 12" and "cut 12" are different shots.
-- In a draft, changing the frames or the in-betweens is a step to undo. The link is shown only until the draft changes.
+- In a draft, changing the frames or the in-betweens is a step to undo. A copied link is shown only while the draft is the shot that it holds.
 - What leaves the chart as it was doesn't end a row of changes to the frames. That includes copying the link, visiting another screen, a drag that's called off or ends where it began, and Redo's shortcut with nothing to redo.
 - A link hides the chart from a reader, but isn't encrypted. Anything after the # in the page's address is taken for a link.
 
