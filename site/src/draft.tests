@@ -1,6 +1,7 @@
 import random
-import test_tabs { BrowserTab, css, open_tab }
+import test_tabs { BrowserTab, open_tab }
 import ./helpers { holds, set_holds, set_ticks, ticks, time_cut_12 }
+import ./pointer { on_track, slide, touch }
 import ./rhythm { stretched }
 
 with test_tabs
@@ -90,12 +91,11 @@ test "what leaves the chart as it was doesn't end the row" {
 
 test "a drag ends the row only if it moves something" {
   tab = cut_12_at_12_frames()
-  (track, end) = (css("#tick-track"), each(0.4, 0.5))
-  width = tab.bounding_box(track).width
-  tab.finger_down(track, 0.5 * width, 50.0)
-  for place in [0.3, end] { tab.finger_move(track, place * width, 50.0) }
+  end = each(40, 50)
+  touch(tab, on_track(50))
+  for place in [30, end] { slide(tab, on_track(place)) }
   tab.finger_up()
-  expect holds_at(tab, 36) == (if end == 0.5 { in_the_row } else { in_a_new_row })
+  expect holds_at(tab, 36) == (if end == 50 { in_the_row } else { in_a_new_row })
 }
 
 test "set holds that look untouched at one length keep their rhythm for the rest of the row" {

@@ -2,6 +2,7 @@ import test_tabs { BrowserTab, css, open_blank_tab, open_tab, wait }
 import ./helpers {
   counter, held, holds, open_chart, set_holds, set_ticks, ticks, time_cut_12, watch_ball,
 }
+import ./pointer { on_strip, on_track, slide, touch }
 
 with test_tabs
 
@@ -96,10 +97,9 @@ test "the draft lasts until a reload, and changes neither the desk nor what's sa
 test "a tick and an edge of the draft can be dragged" {
   tab = open_tab("/")
   tab.click("Set a shot")
-  for (row, y, from, to) in [("#tick-track", 50.0, 0.25, 0.4), ("#strip", 14.0, 4.0 / 24.0, 0.25)] {
-    width = tab.bounding_box(css(row)).width
-    tab.finger_down(css(row), from * width, y)
-    tab.finger_move(css(row), to * width, y)
+  for (from, to) in [(on_track(25), on_track(40)), (on_strip(4), on_strip(6))] {
+    touch(tab, from)
+    slide(tab, to)
     tab.finger_up()
   }
 

@@ -1,6 +1,7 @@
 import random
 import test_tabs { css, open_tab }
 import ./helpers { held, holds, set_holds, watch_ball }
+import ./pointer { on_strip, point_at, press_at, slide, start_drag, touch }
 
 with test_tabs
 
@@ -26,12 +27,10 @@ test "one drawing can take every spare frame, and no more" {
 
 test "an edge is dragged by whole frames, and pushes the others along" {
   tab = open_tab("/")
-  frame = tab.bounding_box(css("#strip")).width / 24.0
-  tab.point_at(css("#strip"), 4.0 * frame, 14.0)
-  tab.pointer_down()
-  tab.point_at(css("#strip"), 24.0 * frame, 14.0)
+  frame = on_strip(1).left(tab)
+  start_drag(tab, on_strip(4), on_strip(24))
   expect holds(tab) == [20, 1, 1, 1, 1]
-  tab.point_at(css("#strip"), 6.7 * frame, 14.0)
+  point_at(tab, on_strip(7).shifted(-0.3 * frame))
   tab.pointer_up()
   expect holds(tab) == [7, 2, 5, 5, 5]
   expect (tab.bounding_boxes(css("#strip .block"))[0].width - 7.0 * frame).abs() < 1.0
@@ -50,11 +49,9 @@ test "an arrow key moves an edge by one frame, on a screen of any width" {
 
 test "an edge's drag doesn't carry over to another shot" {
   tab = open_tab("/")
-  frame = tab.bounding_box(css("#strip")).width / 24.0
-  tab.point_at(css("#strip"), 4.0 * frame, 14.0)
-  tab.pointer_down()
+  press_at(tab, on_strip(4))
   tab.press_in("Shot 2: The big drum", "enter")
-  tab.point_at(css("#strip"), 7.0 * frame, 14.0)
+  point_at(tab, on_strip(7))
   tab.pointer_up()
   expect holds(tab) == [4, 5, 5, 5, 5]
 }
@@ -82,10 +79,7 @@ test "a key moves an edge by one frame and a drag by its length, whatever the wi
 
   for width in widths {
     tab.resize(width, 1200)
-    frame = tab.bounding_box(css("#strip")).width / 24.0
-    tab.point_at(css("#strip"), 4.0 * frame, 14.0)
-    tab.pointer_down()
-    tab.point_at(css("#strip"), 7.0 * frame, 14.0)
+    start_drag(tab, on_strip(4), on_strip(7))
     tab.pointer_up()
     expect holds(tab) == [7, 2, 5, 5, 5]
     for _ in 0..3 { tab.press_in("Frames before drawing 1", "left") }
@@ -95,12 +89,11 @@ test "a key moves an edge by one frame and a drag by its length, whatever the wi
 
 test "a second finger's drag of an edge isn't lost when the first finger moves" {
   tab = open_tab("/")
-  frame = tab.bounding_box(css("#strip")).width / 24.0
-  tab.finger_down(css("#strip"), 4.0 * frame, 14.0)
-  tab.finger_move(css("#strip"), 2.0 * frame, 14.0)
-  tab.finger_down(css("#strip"), 19.0 * frame, 14.0, finger: 2)
-  tab.finger_move(css("#strip"), 22.0 * frame, 14.0, finger: 2)
-  tab.finger_move(css("#strip"), 2.2 * frame, 14.0)
+  touch(tab, on_strip(4))
+  slide(tab, on_strip(2))
+  touch(tab, on_strip(19), finger: 2)
+  slide(tab, on_strip(22), finger: 2)
+  slide(tab, on_strip(2).shifted(0.2 * on_strip(1).left(tab)))
   tab.finger_up(finger: 2)
   tab.finger_up()
   expect holds(tab) == [2, 7, 5, 8, 2]
@@ -112,15 +105,14 @@ test "on a phone, a finger on an edge beside a short hold drags that edge" {
   tab.resize(each(390, 320), 800)
   for label in ["Shot 8: Over the rooftops", "Pause"] { tab.click(label) }
   set_holds(tab, [6, 3, 3, 2, 1, 2, 3, 4])
-  frame = tab.bounding_box(css("#strip")).width / 36.0
   for (from, to, expected) in [
-    (14.0, 12.0, [6, 3, 2, 1, 3, 2, 3, 4, 12]),
-    (14.0, 16.0, [6, 3, 3, 4, 1, 1, 2, 4, 12]),
-    (15.0, 17.0, [6, 3, 3, 2, 3, 1, 2, 4, 12]),
+    (14, 12, [6, 3, 2, 1, 3, 2, 3, 4, 12]),
+    (14, 16, [6, 3, 3, 4, 1, 1, 2, 4, 12]),
+    (15, 17, [6, 3, 3, 2, 3, 1, 2, 4, 12]),
   ] {
     expect holds(tab) == [6, 3, 3, 2, 1, 2, 3, 4, 12]
-    tab.finger_down(css("#strip"), from * frame, 14.0)
-    tab.finger_move(css("#strip"), to * frame, 14.0)
+    touch(tab, on_strip(from, frames: 36))
+    slide(tab, on_strip(to, frames: 36))
     tab.finger_up()
     expect holds(tab) == expected
     tab.click("Undo")
@@ -138,18 +130,12 @@ test "however the edges crowd, a press near any of them picks up the nearest" {
   var rng = random.new(width)
   set_holds(tab, List.filled_by(8, _ => [1, 1, 2, 3][rng.below(4)]))
 
-  strip = css("#strip")
-  (frames, frame) = (holds(tab), tab.bounding_box(strip).width / 48.0)
+  (frames, frame) = (holds(tab), on_strip(1, frames: 48).left(tab))
   edges = List.filled_by(8, i => F64(frames[..i + 1].sum()) * frame)
   for _ in 0..30 {
     x = max(0.0, edges[rng.below(8)] + 16.0 * rng.float() - 8.0)
-    if is_finger {
-      tab.finger_down(strip, x, 14.0)
-    } else {
-      tab.point_at(strip, x, 14.0)
-      tab.pointer_down()
-    }
-
+    spot = on_strip(0).shifted(x)
+    if is_finger { touch(tab, spot) } else { press_at(tab, spot) }
     held_at = tab.attribute(css(".edge.dragging"), "aria-valuenow")?.to_int()
       else panic("the edge has no frame")
     distance = (F64(held_at) * frame - x).abs()

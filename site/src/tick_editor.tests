@@ -1,21 +1,8 @@
-import test_tabs { BrowserTab, css, open_tab }
+import test_tabs { css, open_tab }
 import ./helpers { held, set_ticks, ticks, watch_ball }
+import ./pointer { on_track, point_at, slide, start_drag, touch }
 
 with test_tabs
-
-fn track() -> Text { css("#tick-track") }
-
-fn pixels(tab: BrowserTab, place: Int) -> F64 {
-  tab.bounding_box(track()).width * F64(place) / 100.0
-}
-
-fn point_at(tab: BrowserTab, place: Int) { tab.point_at(track(), pixels(tab, place), 50.0) }
-
-fn start_drag(tab: BrowserTab, from: Int, to: Int) {
-  point_at(tab, from)
-  tab.pointer_down()
-  point_at(tab, to)
-}
 
 test "the chart, the stage's guide and the apprentice's playback all follow the ticks" {
   tab = open_tab("/")
@@ -40,11 +27,11 @@ test "no tick reaches a key pose" {
 
 test "a drag pushes a neighbor, lets it spring back, and is one step to undo" {
   tab = open_tab("/")
-  start_drag(tab, 25, 60)
+  start_drag(tab, on_track(25), on_track(60))
   expect ticks(tab) == [60, 61, 75]
-  point_at(tab, 40)
+  point_at(tab, on_track(40))
   tab.pointer_up()
-  point_at(tab, 41)
+  point_at(tab, on_track(41))
   expect ticks(tab) == [40, 50, 75]
   tab.click("Undo")
   expect ticks(tab) == [25, 50, 75] and tab.is_disabled("Undo")
@@ -54,20 +41,20 @@ test "a drag pushes a neighbor, lets it spring back, and is one step to undo" {
 
 test "Escape calls off a drag, even if the pointer goes on moving" {
   tab = open_tab("/")
-  start_drag(tab, 25, 60)
+  start_drag(tab, on_track(25), on_track(60))
   tab.press("escape")
-  point_at(tab, 70)
+  point_at(tab, on_track(70))
   tab.pointer_up()
   expect ticks(tab) == [25, 50, 75] and tab.is_disabled("Undo")
 }
 
 test "a second finger takes over from the first, and an interrupted touch changes nothing" {
   tab = open_tab("/")
-  tab.finger_down(track(), pixels(tab, 25), 50.0)
-  tab.finger_move(track(), pixels(tab, 10), 50.0)
-  tab.finger_down(track(), pixels(tab, 75), 50.0, finger: 2)
-  tab.finger_move(track(), pixels(tab, 90), 50.0, finger: 2)
-  tab.finger_move(track(), pixels(tab, 30), 50.0)
+  touch(tab, on_track(25))
+  slide(tab, on_track(10))
+  touch(tab, on_track(75), finger: 2)
+  slide(tab, on_track(90), finger: 2)
+  slide(tab, on_track(30))
   expect ticks(tab) == [10, 50, 90]
   tab.cancel_touch()
   expect ticks(tab) == [10, 50, 75]
@@ -95,16 +82,16 @@ test "the onion skin shows every drawing, and can be put away" {
 
 test "a drag ends when its shot or its screen is left" {
   tab = open_tab("/")
-  start_drag(tab, 25, 40)
+  start_drag(tab, on_track(25), on_track(40))
   tab.press_in("Shot 2: The big drum", "enter")
-  point_at(tab, 10)
+  point_at(tab, on_track(10))
   tab.pointer_up()
   expect ticks(tab) == [25, 50, 75]
 
-  start_drag(tab, 25, 40)
+  start_drag(tab, on_track(25), on_track(40))
   tab.press_in("Rebuild a shot", "right")
   tab.pointer_up()
   tab.click("Rebuild a shot")
-  point_at(tab, 27)
+  point_at(tab, on_track(27))
   expect ticks(tab) == [25, 50, 75]
 }
