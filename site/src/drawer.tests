@@ -1,8 +1,9 @@
 import random
 import test_tabs { BrowserTab, css, open_blank_tab, open_tab }
+import ./chart { Chart }
 import ./helpers {
-  every_chart, hand_in, holds, logbook, set_holds, set_ticks, open_chart, shot_button, ticks,
-  warnings,
+  ask_to_erase, erase_logbook, every_chart, hand_in, holds, logbook, open_chart, original_chart,
+  set_holds, set_ticks, shot_button, ticks, warnings,
 }
 
 with test_tabs
@@ -40,9 +41,9 @@ test "a shot that was left handed in opens with both versions playing" {
 }
 
 // Hands in the surprise to see its original, and takes it back.
-fn surprise_original(tab: BrowserTab) -> List<Text> {
+fn surprise_original(tab: BrowserTab) -> Chart {
   for label in ["Shot 9: Surprise shot", "Hand it in"] { tab.click(label) }
-  original = tab.texts(css(".answer"))
+  original = original_chart(tab)
   tab.click("Revise it")
   original
 }
@@ -64,9 +65,7 @@ test "a surprise that has never been opened is kept too" {
   tab = open_tab("/")
   text = tab.stored(:local, "desk/Surprise shot") else panic("it wasn't saved")
   tab.reload()
-  shot = sheet.surprise_in(text)
-  expect surprise_original(tab)[1]
-    == "Original: {shot.original.ticks[1] / 10}% for {shot.original.holds()[1]}"
+  expect surprise_original(tab) == sheet.surprise_in(text).original
 }
 
 test "each kind of change is kept" {
@@ -190,13 +189,13 @@ test "erasing says that it clears the desk, and does so in every tab only after 
   worked_on = every_chart(two)
 
   three = open_tab("/")
-  for label in ["Logbook", "Erase the logbook"] { three.click(label) }
+  ask_to_erase(three)
   expect three.has_text(css("dialog"), "every chart on the desk will be cleared")
   three.press("escape")
   three.click("Rebuild a shot")
   expect every_chart(three) == worked_on
 
-  for label in ["Logbook", "Erase the logbook", "Erase", "Rebuild a shot"] { three.click(label) }
+  erase_logbook(three)
   expect ticks(one) == [25, 50, 75] and one.is_disabled("Undo")
   if each(false, true) { three.reload() }
   expect three.texts(css("h2")) == ["Rolling to rest"]
@@ -209,7 +208,7 @@ test "after erasing, neither Undo nor the overlay brings back the last apprentic
   tab = open_tab("/")
   set_ticks(tab, [30])
   if each(false, true) { tab.click("Hand it in") }
-  for label in ["Logbook", "Erase the logbook", "Erase", "Rebuild a shot"] { tab.click(label) }
+  erase_logbook(tab)
   expect ticks(tab) == [25, 50, 75] and tab.is_disabled("Undo")
   expect tab.count(css(".stamp, .original, .cel-pencil")) == 0
 }
@@ -282,7 +281,7 @@ test "erasing leaves the next apprentice no warning about damage" {
   for key in ["progress", "desk/The big drum"] { tab.store(:local, key, "\{") }
   tab.visit("/")
   expect warnings(tab).size == 2
-  for label in ["Logbook", "Erase the logbook", "Erase"] { tab.click(label) }
+  erase_logbook(tab)
   expect warnings(tab) == []
   tab.reload()
   expect warnings(tab) == []

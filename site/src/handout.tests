@@ -1,9 +1,10 @@
 import test_tabs { BrowserTab, css, open_tab }
+import ./chart { Chart }
 import ./helpers {
-  copied_link, hand_in, holds, link_to, logbook, open_shot_name, set_holds, studio_shots,
+  copied_link, hand_in, holds, logbook, open_shot_name, original_chart, set_holds, studio_shots,
   time_cut_12,
 }
-import ./timing { cut_12 }
+import ./samples { cut_12, link_to }
 
 with test_tabs
 
@@ -26,8 +27,7 @@ test "the link is copied and shown, and opens just the shot that was timed in an
   expect open_shot_name(apprentice) == "Shot 10: Cut 12"
     and apprentice.is_visible("Mind the wrist.")
   apprentice.click("Hand it in")
-  expect apprentice.texts(css(".answer")).map(text => text.replace("Original: ", ""))
-    == ["0% for 4", "50% for 2", "75% for 2", "88% for 3", "100% for 7"]
+  expect original_chart(apprentice) == Chart.written([50, 75, 88], [4, 2, 2, 3, 7])
 }
 
 test "a shot that an untouched chart would pass gets no link, until its holds are changed" {

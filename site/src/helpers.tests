@@ -1,7 +1,7 @@
-// Ways to read the page back, which the page tests share.
+// Ways to work the page and read it back, which the page tests share.
 import test_tabs { BrowserTab, css, wait }
-import ./link { code_of }
-import ./timing { Timing }
+import ./chart { Chart, percent }
+import ./marks
 
 // How far a ball has gone, in percent. Its transform begins "translate(X Y)", and X is 110 at key
 // pose A and 610 at key pose B.
@@ -127,6 +127,18 @@ pub fn open_chart(tab: BrowserTab) -> List<Text> {
   tab.texts(css(".stamp, .editor .name, .total, .answer"))
 }
 
+// The original's chart, as a hand-in shows it in figures such as "Original: 45% for 3".
+pub fn original_chart(tab: BrowserTab) -> Chart {
+  var places = List<Int>(), frames = List<Int>()
+  for figures in tab.texts(css(".answer")) {
+    (place, hold) = figures.cut_text("% for ")
+    places.push(place.strip_prefix("Original: ")?.to_int() else panic("it has no percentage"))
+    frames.push(hold?.to_int() else panic("it has no hold"))
+  }
+
+  Chart(places.map(place => place * percent), marks.from_gaps(frames))
+}
+
 pub fn shot_button(number: Int) -> Text { css("nav button:nth-child({number})") }
 
 pub fn every_chart(tab: BrowserTab) -> List<List<Text>> {
@@ -143,9 +155,18 @@ pub fn logbook(tab: BrowserTab) -> List<Text> {
   rows
 }
 
-pub fn warnings(tab: BrowserTab) -> List<Text> { tab.texts(css(".alert p")) }
+// Leaves the dialog open.
+pub fn ask_to_erase(tab: BrowserTab) {
+  for label in ["Logbook", "Erase the logbook"] { tab.click(label) }
+}
 
-pub fn link_to(timing: Timing) -> Text { "/#{code_of(timing)}" }
+// `then` is what to press afterward, from the logbook's screen.
+pub fn erase_logbook(tab: BrowserTab, then: Str = "Rebuild a shot") {
+  ask_to_erase(tab)
+  for label in ["Erase", then] { tab.click(label) }
+}
+
+pub fn warnings(tab: BrowserTab) -> List<Text> { tab.texts(css(".alert p")) }
 
 // Copies the link, and gives it from the end of its host, as a tab is opened.
 pub fn copied_link(tab: BrowserTab) -> Text {
@@ -167,6 +188,7 @@ pub fn remove_open_shot(tab: BrowserTab) {
 
 pub fn open_shot_name(tab: BrowserTab) -> Text { tab.name_of(css("nav [aria-pressed=true]")) }
 
+// Drafts the shot that's `cut_12` in samples.tests.
 pub fn time_cut_12(tab: BrowserTab) {
   tab.click("Set a shot")
   tab.type("Title", "Cut 12")

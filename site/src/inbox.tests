@@ -1,10 +1,11 @@
 import test_tabs { BrowserTab, css, open_blank_tab, open_tab, wait }
 import ./chart { Chart }
 import ./helpers {
-  counter, every_chart, hand_in, holds, link_to, logbook, open_shot_name, remove_open_shot,
+  ask_to_erase, counter, every_chart, hand_in, holds, logbook, open_shot_name, remove_open_shot,
   set_ticks, studio_shots, ticks, warnings,
 }
-import ./timing { Timing, cut_12 }
+import ./samples { cut_12, link_to }
+import ./timing { Timing }
 
 with test_tabs
 
@@ -122,7 +123,7 @@ test "a link acts once, so a reload opens the shot that was last opened" {
 test "erasing says that it keeps studio shots, and clears their charts and marks" {
   tab = open_tab(link_to(cut_12))
   hand_in(tab, [50, 75, 88], [4, 2, 2, 3])
-  for label in ["Logbook", "Erase the logbook"] { tab.click(label) }
+  ask_to_erase(tab)
   expect tab.has_text(css("dialog"), "Studio shots stay in the list")
   for label in ["Erase", "Rebuild a shot"] { tab.click(label) }
   if each(false, true) { tab.reload() }

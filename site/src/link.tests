@@ -1,11 +1,7 @@
 import random
 import ./chart { Chart }
+import ./samples { code_of, cut_12 }
 import ./shots { Scene }
-import ./timing { cut_12 }
-
-pub fn code_of(timing: Timing) -> Text { code_for(timing) else panic("it has no link") }
-
-pub fn received(timing: Timing) -> Shot { shot_in(code_of(timing)) else panic("it wasn't read") }
 
 // If this changes, every link that has been handed out stops working.
 expect code_of(cut_12)

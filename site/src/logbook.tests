@@ -1,5 +1,5 @@
 import test_tabs { css, open_blank_tab, open_tab }
-import ./helpers { answer, hand_in }
+import ./helpers { answer, ask_to_erase, erase_logbook, hand_in }
 
 with test_tabs
 
@@ -54,12 +54,10 @@ test "erasing asks first, and then takes the scores, the levels and the round" {
   tab.click("Hand it in")
   tab.click("Train your eye")
   answer(tab, is_right: false)
-  tab.click("Logbook")
-  tab.click("Erase the logbook")
+  ask_to_erase(tab)
   tab.press("escape")
   expect tab.texts(css(".level"))[0] == "Your eye is at level 1 of 8."
-  tab.click("Erase the logbook")
-  tab.click("Erase")
+  erase_logbook(tab, then: "Logbook")
   expect tab.is_visible("Hand in a chart, and it will be listed here.")
   tab.click("Train for easing")
   expect tab.texts(css(".eyebrow")) == ["Pair 1 of 10 · Level 2"]
@@ -90,7 +88,7 @@ test "erasing takes the round too when a miss has just brought it to the startin
   tab.visit("/")
   tab.click("Train your eye")
   answer(tab, is_right: false)
-  for label in ["Logbook", "Erase the logbook", "Erase", "Train for easing"] { tab.click(label) }
+  erase_logbook(tab, then: "Train for easing")
   expect tab.texts(css(".eyebrow")) == ["Pair 1 of 10 · Level 2"]
 }
 
@@ -105,7 +103,7 @@ test "after erasing, training is as it is on a first visit, wherever the round s
     tab.click("Next pair")
   }
 
-  for label in ["Logbook", "Erase the logbook", "Erase", "Train your eye"] { tab.click(label) }
+  erase_logbook(tab, then: "Train your eye")
   newcomer = open_tab("/", browser: "another")
   newcomer.click("Train your eye")
   expect tab.screen() == newcomer.screen()

@@ -1,6 +1,9 @@
 // The first shot's original has ticks at 45, 75 and 92, and holds of 6, 3, 3, 3 and 9.
 import test_tabs { BrowserTab, css, open_blank_tab, open_tab, wait }
-import ./helpers { ball_percent, counter, hand_in, held, set_holds, set_ticks, ticks, watch_ball }
+import ./chart { Chart }
+import ./helpers {
+  ball_percent, counter, hand_in, held, original_chart, set_holds, set_ticks, ticks, watch_ball,
+}
 
 with test_tabs
 
@@ -215,10 +218,11 @@ test "on a phone, handing in brings the replay into view" {
 test "after the last set shot, there's a fresh surprise each time" {
   tab = open_tab("/")
   tab.click("Shot 8: Over the rooftops")
-  var originals = Set<List<Text>>()
+  var originals = Set<(List<Int>, List<Int>)>()
   for _ in 0..4 {
     tab.click("Hand it in")
-    originals.add(tab.texts(css(".answer")))
+    original = original_chart(tab)
+    originals.add((original.ticks, original.edges))
     tab.click("Next shot")
     expect tab.texts(css("h2")) == ["Surprise shot"]
   }
@@ -281,8 +285,7 @@ test "the notes on a surprise shot say only where its ticks crowd" {
   )
   hand_in(tab, places, [])
   expect tab.texts(css(".remark")) == [note]
-  expect tab.texts(css(".answer")).map(text => text.replace("Original: ", ""))
-    == ["0% for 8", "6% for 1", "22% for 2", "52% for 4", "100% for 9"]
+  expect original_chart(tab) == Chart.written([6, 22, 52], [8, 1, 2, 4, 9])
 }
 
 test "a pass on a set shot says how it moves" {

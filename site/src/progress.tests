@@ -1,6 +1,6 @@
 import ./checker { check_chart }
-import ./link { received }
-import ./timing { Timing, cut_12 }
+import ./samples { cut_12, received }
+import ./timing { Timing }
 
 fn pass_at(shot: Shot) -> Take { Take(shot, check_chart(shot.original, shot.original)) }
 

@@ -1,10 +1,10 @@
 import random
 import ./chart { Chart }
 import ./checker { check_chart }
-import ./link { received }
+import ./samples { cut_12, received }
 import ./shots { Ease, reel }
 import ./surprise { surprise_shot }
-import ./timing { Timing, cut_12 }
+import ./timing { Timing }
 
 fn set_shot(title: Str) -> Shot {
   reel.first_where(shot => shot.title == title) else panic("no set shot has that title")

@@ -1,6 +1,6 @@
 import random
 import test_tabs { BrowserTab, css, open_blank_tab, open_tab, wait }
-import ./helpers { answer, hand_in, logbook, warnings }
+import ./helpers { answer, erase_logbook, hand_in, logbook, warnings }
 
 with test_tabs
 
@@ -162,7 +162,7 @@ test "erasing starts every quality's level again" {
   tab = open_blank_tab()
   tab.store(:local, "progress", three_levels)
   tab.visit("/")
-  for label in ["Logbook", "Erase the logbook", "Erase"] { tab.click(label) }
+  erase_logbook(tab)
   tab.reload()
   tab.click("Train your eye")
   expect tab.texts(css(".qualities small")) == ["Level 2 of 8", "Level 2 of 8", "Level 2 of 8"]
@@ -247,10 +247,6 @@ fn damage_after(tab: BrowserTab, takes: Int) -> Text {
   tab.store(:local, "progress", damaged)
   tab.reload()
   damaged
-}
-
-fn erase_logbook(tab: BrowserTab) {
-  for label in ["Logbook", "Erase the logbook", "Erase", "Rebuild a shot"] { tab.click(label) }
 }
 
 // The notice about a failed save has a "Dismiss" too.

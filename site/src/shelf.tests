@@ -1,11 +1,11 @@
 import random
 import test_tabs { BrowserTab, css, open_tab }
 import ./helpers {
-  every_chart, hand_in, link_to, logbook, open_chart, open_shot_name, remove_open_shot, shot_button,
-  set_ticks, studio_shots, ticks, warnings,
+  erase_logbook, every_chart, hand_in, logbook, open_chart, open_shot_name, remove_open_shot,
+  set_ticks, shot_button, studio_shots, ticks, warnings,
 }
-import ./link { code_of }
-import ./timing { Timing, cut_12 }
+import ./samples { code_of, cut_12, link_to }
+import ./timing { Timing }
 
 with test_tabs
 
@@ -25,10 +25,8 @@ test "a removed shot stays gone, and its link brings back its mark but not its c
   tab.visit(link_to(cut_12))
   expect ticks(tab) == [25, 50, 75] and studio_shots(tab) == ["10 Cut 12", "OK"]
   set_ticks(tab, [30])
-  for label in ["Logbook", "Erase the logbook", "Erase", "Rebuild a shot", "Shot 10: Cut 12"] {
-    tab.click(label)
-  }
-
+  erase_logbook(tab)
+  tab.click("Shot 10: Cut 12")
   expect ticks(tab) == [25, 50, 75] and studio_shots(tab) == ["10 Cut 12"]
 }
 
@@ -133,10 +131,7 @@ test "a shot whose own code is damaged is reported as lost, until that's dismiss
     == ["A saved studio shot couldn't be read. Open its link again to get it back."]
   expect studio_shots(tab) == ["10 Cut 12"] and ticks(tab) == [12, 50, 75]
 
-  for label in each<List<Text>>(["Dismiss"], ["Logbook", "Erase the logbook", "Erase"]) {
-    tab.click(label)
-  }
-
+  if each(false, true) { erase_logbook(tab) } else { tab.click("Dismiss") }
   expect warnings(tab) == []
   tab.reload()
   expect warnings(tab) == []
@@ -164,10 +159,7 @@ test "a tab that hasn't heard of a shot doesn't add it twice, and clears its cha
   sheet = `{"chart":{"ticks":[0,120,500,750,1000],"edges":[0,3,7,10,14,18]},"is_handed_in":false}`
   tab.store(:local, key_at(4, cut_12), sheet, is_heard: false)
   is_erased = each(false, true)
-  if is_erased {
-    for label in ["Logbook", "Erase the logbook", "Erase"] { tab.click(label) }
-  }
-
+  if is_erased { erase_logbook(tab, then: "Logbook") }
   tab.visit(link_to(cut_12))
   expect studio_shots(tab) == ["10 Cut 12"] and ticks(tab)[0] == (if is_erased { 25 } else { 12 })
 }

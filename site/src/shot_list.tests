@@ -1,6 +1,8 @@
 import test_tabs { BrowserTab, css, open_tab, wait }
-import ./helpers { every_chart, hand_in, link_to, open_chart, open_shot_name, shot_button }
-import ./timing { Timing, cut_12 }
+import ./chart { percent }
+import ./helpers { every_chart, hand_in, open_chart, open_shot_name, original_chart, shot_button }
+import ./samples { cut_12, link_to }
+import ./timing { Timing }
 
 with test_tabs
 
@@ -39,13 +41,10 @@ test "no way of leaving a shot changes any chart, except going on from a surpris
 // Hands in the open shot untouched, and then again as a copy of the original's chart.
 fn pass_by_copying(tab: BrowserTab) {
   tab.click("Hand it in")
-  figures = tab.texts(css(".answer")).map(text => {
-    text.replace("%", "").split(' ').list().filter_map(word => word.to_int())
-  })
-
+  original = original_chart(tab)
   tab.click("Revise it")
-  last = figures.size - 1
-  hand_in(tab, figures[1..last].map(it => it[0]), figures[..last].map(it => it[1]))
+  last = original.drawings() - 1
+  hand_in(tab, original.ticks[1..last].map(tick => tick / percent), original.holds()[..last])
   expect tab.texts(css(".stamp")) == ["OK"]
 }
 

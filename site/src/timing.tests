@@ -1,9 +1,4 @@
-pub const cut_12 = Timing {
-  title: "Cut 12",
-  hint: "Mind the wrist.",
-  scene: :drum,
-  chart: Chart.written([50, 75, 88], [4, 2, 2, 3, 7]),
-}
+import ./samples { cut_12 }
 
 test "a title has 1 to 40 characters, and a hint up to 200, in any script" {
   letter = each("a", "字", "𠮷", "か\u{3099}", "कि", "👩\u{200d}🎨")

@@ -1,9 +1,10 @@
 import random { Rng }
 import test_tabs { BrowserTab, css, open_tab }
 import ./chart { Chart }
-import ./helpers { copied_link, hand_in, holds, link_to, set_ticks, ticks, time_cut_12 }
+import ./helpers { copied_link, hand_in, holds, set_ticks, ticks, time_cut_12 }
 import ./pointer { Spot, on_strip, on_track, point_at, press_at, start_drag }
-import ./timing { Timing, cut_12 }
+import ./samples { cut_12, link_to }
+import ./timing { Timing }
 
 with test_tabs
 
