@@ -1,4 +1,4 @@
-import test_tabs { css, open_blank_tab, open_tab, wait }
+import test_tabs { css, open_tab }
 import ./helpers { counter, ticks }
 
 with test_tabs
@@ -47,17 +47,6 @@ test "help explains studio shots, and lists the draft's shortcuts there" {
     "stretches or squeezes the holds that you've set in proportion",
   )
   expect tab.texts(css("dialog dt")) == ["Play or pause", "Undo", "Redo"]
-}
-
-test "for someone who prefers less motion, nothing plays until they ask" {
-  tab = open_blank_tab()
-  tab.set_reduced_motion(true)
-  tab.visit("/")
-  wait(1s)
-  expect counter(tab) == "Ready"
-  tab.click("Play")
-  wait(1s)
-  expect counter(tab) != "Ready"
 }
 
 test "every screen fits a phone" {

@@ -1,4 +1,4 @@
-import test_tabs { BrowserTab, css, open_blank_tab, open_tab, wait }
+import test_tabs { BrowserTab, css, open_tab, wait }
 import ./helpers {
   counter, held, holds, open_chart, set_holds, set_ticks, ticks, time_cut_12, watch_ball,
 }
@@ -104,21 +104,4 @@ test "a tick and an edge of the draft can be dragged" {
   }
 
   expect ticks(tab) == [40, 50, 75] and holds(tab) == [6, 3, 5, 5, 5]
-}
-
-test "with less motion, the draft waits for Play, whatever is typed or chosen" {
-  tab = open_blank_tab()
-  tab.set_reduced_motion(true)
-  tab.visit("/")
-  tab.click("Set a shot")
-  for (field, text) in [("Title", "p"), ("Hint", "p"), ("Frames", "30"), ("In-betweens", "5")] {
-    tab.type(field, text)
-  }
-
-  tab.press_in("Scene", "p")
-  wait(1s)
-  expect counter(tab) == "Ready"
-  tab.click("Play")
-  wait(1s)
-  expect counter(tab) != "Ready"
 }

@@ -1,8 +1,8 @@
-import test_tabs { BrowserTab, css, open_blank_tab, open_tab, wait }
+import test_tabs { BrowserTab, css, open_blank_tab, open_tab }
 import ./chart { Chart }
 import ./helpers {
-  ask_to_erase, counter, every_chart, hand_in, holds, logbook, open_shot_name, remove_open_shot,
-  set_ticks, studio_shots, ticks, warnings,
+  ask_to_erase, every_chart, hand_in, holds, logbook, open_shot_name, remove_open_shot, set_ticks,
+  studio_shots, ticks, warnings,
 }
 import ./samples { cut_12, link_to }
 import ./timing { Timing }
@@ -140,23 +140,6 @@ test "neither Back nor Forward follows a link again" {
   tab.back()
   tab.forward()
   expect studio_shots(tab) == [] and tab.address() == "/"
-}
-
-test "with less motion, a shot that arrives waits for Play, and so does shot 1 after it's removed" {
-  tab = open_blank_tab()
-  tab.set_reduced_motion(true)
-  if each(false, true) {
-    tab.visit("/")
-    tab.click("Play")
-  }
-
-  tab.visit(link_to(cut_12))
-  wait(1s)
-  expect counter(tab) == "Ready"
-  tab.click("Play")
-  remove_open_shot(tab)
-  wait(1s)
-  expect counter(tab) == "Ready"
 }
 
 test "a desk that was saved before there were studio shots opens as it was, and takes one" {

@@ -1,6 +1,8 @@
+// Every test of "reduce motion" is here, whichever screen it's about.
 import random { Rng }
 import test_tabs { BrowserTab, css, open_blank_tab, wait }
-import ./helpers { counter }
+import ./helpers { counter, remove_open_shot }
+import ./samples { cut_12, link_to }
 
 with test_tabs
 
@@ -10,6 +12,15 @@ fn open_with_less_motion() -> BrowserTab {
   tab.set_frame_rate(10)
   tab.visit("/")
   tab
+}
+
+test "for someone who prefers less motion, nothing plays until they ask" {
+  tab = open_with_less_motion()
+  wait(1s)
+  expect counter(tab) == "Ready"
+  tab.click("Play")
+  wait(1s)
+  expect counter(tab) != "Ready"
 }
 
 test "with less motion, opening a shot, handing it in and revising it all wait for Play" {
@@ -35,6 +46,38 @@ test "with less motion, each pair and each answer waits for Play" {
     wait(1s)
     expect tab.count(css(".clip-first .waiting")) == 0
   }
+}
+
+test "with less motion, the draft waits for Play, whatever is typed or chosen" {
+  tab = open_with_less_motion()
+  tab.click("Set a shot")
+  for (field, text) in [("Title", "p"), ("Hint", "p"), ("Frames", "30"), ("In-betweens", "5")] {
+    tab.type(field, text)
+  }
+
+  tab.press_in("Scene", "p")
+  wait(1s)
+  expect counter(tab) == "Ready"
+  tab.click("Play")
+  wait(1s)
+  expect counter(tab) != "Ready"
+}
+
+test "with less motion, a shot that arrives waits for Play, and so does shot 1 after it's removed" {
+  tab = open_blank_tab()
+  tab.set_reduced_motion(true)
+  if each(false, true) {
+    tab.visit("/")
+    tab.click("Play")
+  }
+
+  tab.visit(link_to(cut_12))
+  wait(1s)
+  expect counter(tab) == "Ready"
+  tab.click("Play")
+  remove_open_shot(tab)
+  wait(1s)
+  expect counter(tab) == "Ready"
 }
 
 fn is_playing(tab: BrowserTab) -> Bool { tab.is_visible("Pause") }
