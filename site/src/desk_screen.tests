@@ -1,6 +1,7 @@
 import test_tabs { BrowserTab, open_tab }
 import ./helpers { holds, ticks }
 import ./pointer { Spot, on_strip, on_track, slide, touch }
+import ./samples { cut_12, link_to }
 
 with test_tabs
 
@@ -64,4 +65,12 @@ test "a drag is saved when it's dropped, unless another tab has changed the char
   tab.finger_up()
   tab.reload()
   expect row.places(tab).first() == row.first and row.places(tab).last() == row.last
+}
+
+test "a key that was meant for one shot's chart doesn't change the shot that takes its place" {
+  tab = open_tab("/")
+  tab.focus(each("Tick 1", "Frames before drawing 1"))
+  tab.visit(link_to(cut_12))
+  tab.press("right")
+  expect ticks(tab) == [25, 50, 75] and holds(tab) == [3, 4, 3, 4, 4]
 }

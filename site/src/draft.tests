@@ -65,6 +65,19 @@ test "each length in a row is one step to undo" {
   expect holds(tab) == [3, 1, 1, 2, 5] and holds_at(tab, 36) == in_a_new_row
 }
 
+test "starting over at a new length evens the chart there, keeps the title, and is a step to undo" {
+  tab = open_tab("/")
+  time_cut_12(tab)
+  tab.type("Frames", "30")
+  tab.click("Start over")
+  expect ticks(tab) == [25, 50, 75] and holds(tab) == [6, 6, 6, 6, 6]
+  expect tab.value("Title") == "Cut 12" and tab.is_visible("There's no link yet.")
+  tab.click("Undo")
+  expect ticks(tab) == [50, 75, 88] and holds(tab) == [7, 3, 3, 5, 12]
+  tab.click("Undo")
+  expect holds(tab) == [4, 2, 2, 3, 7]
+}
+
 test "a change ends the row even if the next one takes it back" {
   tab = cut_12_at_12_frames()
   if each(false, true) {

@@ -259,6 +259,17 @@ test "a surprise whose chart is damaged is still the same shot" {
   expect open_chart(tab) == untouched and surprise_original(tab) == original
 }
 
+test "a surprise whose seed is lost is always the same stand-in" {
+  tab = open_blank_tab()
+  tab.store(:local, "desk/Surprise shot", "\{")
+  tab.visit("/")
+  expect warnings(tab) == ["A saved chart couldn't be read, so “Surprise shot” starts afresh."]
+  for _ in 0..2 {
+    expect surprise_original(tab) == Chart.written([6, 22, 50, 78, 94], [7, 4, 2, 3, 4, 4, 6])
+    tab.reload()
+  }
+}
+
 test "with everything damaged, each loss is reported until it's dismissed, and the desk works" {
   tab = open_blank_tab()
   keys = ["progress", "open_shot"] + titles.map(title => "desk/{title}")

@@ -38,6 +38,16 @@ test "an edge is dragged by whole frames, and pushes the others along" {
   expect holds(tab) == [4, 5, 5, 5, 5]
 }
 
+test "Escape calls off an edge's drag, even if the pointer goes on moving" {
+  tab = open_tab("/")
+  start_drag(tab, on_strip(4), on_strip(7))
+  expect holds(tab) == [7, 2, 5, 5, 5]
+  tab.press("escape")
+  point_at(tab, on_strip(8))
+  tab.pointer_up()
+  expect holds(tab) == [4, 5, 5, 5, 5] and tab.is_disabled("Undo")
+}
+
 test "an arrow key moves an edge by one frame, on a screen of any width" {
   tab = open_tab("/")
   tab.resize(each(360, 1600), 900)

@@ -1,8 +1,8 @@
 import test_tabs { BrowserTab, css, open_blank_tab, open_tab }
 import ./chart { Chart }
 import ./helpers {
-  ask_to_erase, every_chart, hand_in, holds, logbook, open_shot_name, remove_open_shot, set_ticks,
-  studio_shots, ticks, warnings,
+  ask_to_erase, every_chart, hand_in, holds, logbook, open_shot_name, original_chart,
+  remove_open_shot, set_ticks, studio_shots, ticks, warnings,
 }
 import ./samples { cut_12, link_to }
 import ./timing { Timing }
@@ -87,6 +87,21 @@ test "a title arrives just as it was written, and is kept so" {
   expect tab.texts(css("h2")) == [title]
   tab.reload()
   expect open_shot_name(tab) == "Shot 10: {title}"
+}
+
+test "a studio shot that has the surprise's title is still a studio shot" {
+  tab = open_tab(link_to(Timing { ..cut_12, title: "Surprise shot" }))
+  hand_in(tab, [25, 50, 75], [4, 2, 2, 3])
+  expect tab.texts(css(".remark")) == [
+    "Spacing too even. The original's steps shrink. Yours are too alike, which looks mechanical.",
+  ]
+  expect studio_shots(tab) == ["10 Surprise shot", "62%"]
+  expect logbook(tab) == ["1 Surprise shot (studio) Spacing too even 62%"]
+
+  tab.click("Next shot")
+  expect open_shot_name(tab) == "Shot 9: Surprise shot"
+  tab.click("Shot 10: Surprise shot")
+  expect original_chart(tab) == cut_12.chart
 }
 
 test "a broken link is reported once, and changes nothing" {

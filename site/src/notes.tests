@@ -288,6 +288,18 @@ test "the notes on a surprise shot say only where its ticks crowd" {
   expect original_chart(tab) == Chart.written([6, 22, 52], [8, 1, 2, 4, 9])
 }
 
+test "a surprise that's passed is logged, but marks no shot and isn't counted as a set shot" {
+  tab = open_blank_tab()
+  tab.store(:local, "desk/Surprise shot", surprise_30)
+  tab.visit("/")
+  tab.click("Shot 9: Surprise shot")
+  hand_in(tab, [6, 22, 52], [8, 1, 2, 4])
+  expect tab.count(css(".best")) == 0
+  tab.click("Logbook")
+  expect tab.texts(css("h2, tbody tr"))
+    == ["0 of 8 set shots passed", "1 Surprise shot Passed 100%"]
+}
+
 test "a pass on a set shot says how it moves" {
   tab = open_tab("/")
   tab.click("Shot 2: The big drum")

@@ -270,6 +270,17 @@ test "a second damaged logbook is kept beside the first, and both outlast erasin
   }
 }
 
+test "dismissing, handing in and erasing each set a damaged logbook aside under the next key" {
+  tab = open_tab("/")
+  first = damage_after(tab, 3)
+  dismiss(tab)
+  second = damage_after(tab, 2)
+  third = damage_after(tab, 1)
+  erase_logbook(tab)
+  keys = ["progress.unread", "progress.unread.2", "progress.unread.3"]
+  expect keys.map(key => tab.stored(:local, key)) == [first, second, third] and warnings(tab) == []
+}
+
 test "if the browser saves nothing, a damaged logbook stays where it is, and the page says so" {
   tab = open_tab("/")
   damaged = damage_after(tab, 6)

@@ -54,6 +54,68 @@ test "Undo on the desk lets go of the tick that's held, and keeps Redo" {
   expect ticks(tab) == [30, 50, 75]
 }
 
+test "a hand-in keeps a drag as far as it has gone, and the pointer can't move the chart after" {
+  tab = open_tab("/")
+  is_tick = each(true, false)
+  (from, to, further) = if is_tick {
+    (on_track(25), on_track(40), on_track(45))
+  } else {
+    (on_strip(4), on_strip(7), on_strip(8))
+  }
+
+  start_drag(tab, from, to)
+  tab.press_in("Hand it in", "enter")
+  point_at(tab, further)
+  tab.pointer_up()
+  if is_tick {
+    expect ticks(tab) == [40, 50, 75] and tab.texts(css(".score")) == ["12%"]
+  } else {
+    expect holds(tab) == [7, 2, 5, 5, 5] and tab.texts(css(".stamp")) == ["Retake"]
+  }
+
+  tab.click("Revise it")
+  expect tab.is_disabled("Undo")
+}
+
+test "a tick is still held after another change, and its drag is then a step of its own" {
+  tab = open_tab("/")
+  start_drag(tab, on_track(25), on_track(40))
+  (target, key, between) = each<(Text, Text, Int)>(
+    ("Tick 1", "right", 41),
+    ("Start over", "enter", 25),
+    ("Shot 1: Rolling to rest", "enter", 25),
+  )
+  tab.press_in(target, key)
+  expect ticks(tab) == [between, 50, 75]
+  point_at(tab, on_track(45))
+  tab.pointer_up()
+  expect ticks(tab) == [45, 50, 75]
+  tab.click("Undo")
+  expect ticks(tab) == [between, 50, 75]
+}
+
+test "the desk and the draft each keep their own speed, pause and onion skin, until a reload" {
+  tab = open_tab("/")
+  for label in ["Set a shot", "½", "Onion skin", "Pause", "Rebuild a shot"] { tab.click(label) }
+  expect playback(tab) == ("Full speed", "Pause", 5)
+  for label in ["¼", "Shot 2: The big drum"] { tab.click(label) }
+  for offered in ["Play", "Pause"] {
+    tab.press("p")
+    expect playback(tab) == ("¼", offered, 5)
+  }
+
+  tab.click("Set a shot")
+  expect playback(tab) == ("½", "Play", 0)
+  tab.reload()
+  expect playback(tab) == ("Full speed", "Pause", 5)
+}
+
+// The speed, what the button beside it offers, and how many drawings the onion skin shows.
+fn playback(tab: BrowserTab) -> (Text, Text, Int) {
+  speed = tab.texts(css("[aria-label=Speed] [aria-pressed=true]"))[0]
+  (speed, tab.texts(css(".play"))[0], tab.count(css(".cel-onion")))
+}
+
 fn shown(tab: BrowserTab) -> Chart { Chart.written(ticks(tab), holds(tab)) }
 
 // The last marks are the ones that a change of the in-betweens takes away.
