@@ -16,7 +16,7 @@ pub fn blank(frames: Int, in_betweens: Int) -> Attempt {
     List.filled_by(last + 1, i => if i == last { travel } else { i * percent }),
     List.filled_by(last + 2, i => if i > last { frames } else { i }),
   )
-  Attempt(Shot { title: "", brief: "", scene: :temari, ease: none, original })
+  Attempt(Shot { title: "", hint: "", scene: :temari, kind: :draft, original })
 }
 
 // The same ticks, with the holds stretched to this many frames. Holds that are an untouched chart's

@@ -1,6 +1,6 @@
 // The state of the apprentice's desk: their chart for each shot, and how the open one is played.
 import ./attempt { Attempt }
-import ./drawer { surprise_index }
+import ./drawer
 import ./navigation
 import ./progress { Take }
 import ./saved
@@ -42,9 +42,10 @@ pub fn receive(studio_shot: Shot) { open_shot(@folders.add(studio_shot)) }
 
 // After the set shots, or the studio shots, comes one surprise after another.
 pub fn open_next_shot() {
-  if @shot_index == surprise_index and @is_handed_in { keep(drawer.new_surprise()) }
-  is_last = @shot_index == surprise_index or @shot_index == @folders.names.size - 1
-  open_shot(if is_last { surprise_index } else { @shot_index + 1 })
+  is_surprise = @shot.kind is :surprise(_, _)
+  if is_surprise and @is_handed_in { keep(Attempt(drawer.new_surprise())) }
+  is_last = @shot_index == @all_shots.size - 1
+  open_shot(if is_surprise or is_last { @folders.surprise_index } else { @shot_index + 1 })
 }
 
 fn keep(changed: Attempt) { @folders.put(@shot_index, changed) }

@@ -29,8 +29,8 @@ view Brief() {
   <header class="brief">
     <p class="eyebrow">"{@original.frames()} frames · {@original.drawings() - 2} in-betweens"</p>
     <h2 dir="auto">{desk.shot.title}</h2>
-    <p class="muted" dir="auto">{desk.shot.brief}</p>
-    if desk.shot.is_studio() {
+    <p class="muted" dir="auto">{desk.shot.hint}</p>
+    if desk.shot.kind is :studio(_) {
       <button class="small" on.click={remove(desk.shot)}>"Remove this shot"</button>
     }
   </header>

@@ -7,12 +7,8 @@ import ./shelf
 import ./shots { Shot, reel }
 import ./surprise { surprise_shot, surprise_title }
 
-// The surprise comes after the set shots, and the studio shots after that.
-pub const surprise_index = reel.size
-
-// The folders of these shots are named by their titles.
-const titles: List<Text> = reel.map(shot => shot.title) + [surprise_title]
-pub const first_name: Text = titles[0]
+// The folders of the set shots and the surprise are named by their titles.
+pub const first_name: Text = reel[0].title
 
 fn key_of(name: Str) -> Text { "desk/{name}" }
 
@@ -22,8 +18,18 @@ type Trouble = unreadable | unsaved
 
 fn Folder.is_stale(self) -> Bool { Storage.get(:local, key_of(@name)) != @text }
 
+// Whether another tab has replaced or removed its shot, and not just changed its chart.
+fn Folder.has_lost_its_shot(self) -> Bool {
+  if not @is_stale() { return false }
+  match @attempt.shot.kind {
+    :surprise(_, _) => saved_surprise() != @attempt.shot
+    :studio(_) => Storage.get(:local, key_of(@name)) is none
+    :set(_) | :draft => false
+  }
+}
+
 // Until a studio shot's folder has been saved once, a reload would lose the shot itself.
-fn Folder.is_unsaved_shot(self) -> Bool { @attempt.shot.is_studio() and @text is none }
+fn Folder.is_unsaved_shot(self) -> Bool { @attempt.shot.kind is :studio(_) and @text is none }
 
 fn saved_studio_names() -> List<Text> {
   names = Storage.keys(:local).filter_map(key => key.strip_prefix("desk/").map(it => "{it}"))
@@ -35,42 +41,39 @@ fn damaged_names() -> List<Text> {
   saved_studio_names().filter(name => shelf.shot_named(name) is none)
 }
 
-// The folder of every shot in the list. Those in `kept` aren't read again, and needn't be saved.
+// The folders of the set shots, then the surprise, and then the studio shots. Those in `kept`
+// aren't read again, and needn't be saved.
 fn read_folders(kept: [Folder]) -> List<Folder> {
-  var folders = List<Folder>()
-  for name in titles + shelf.in_order(saved_studio_names() + kept.map(it => it.name)) {
-    if kept.first_where(it => it.name == name) is some(folder) {
+  var folders = reel.map(shot => named(kept, shot.title) else read_folder(shot.title, shot))
+  folders.push(named(kept, surprise_title) else read_folder(surprise_title, saved_surprise()))
+  for name in shelf.in_order(saved_studio_names() + kept.map(it => it.name)) {
+    if named(kept, name) is some(folder) {
       folders.push(folder)
-    } else if read_folder(name) is some(folder) {
-      folders.push(folder)
+    } else if shelf.shot_named(name) is some(shot) {
+      folders.push(read_folder(name, shot))
     }
   }
 
   folders
 }
 
-// Returns none if there's no such shot.
-fn read_folder(name: Str) -> Folder? {
-  text = Storage.get(:local, key_of(name))
-    else return Folder { name, attempt: try first_attempt(name) }
-  shot = if name == surprise_title { sheet.surprise_in(text) } else { try shot_named(name) }
+fn named(folders: [Folder], name: Str) -> Folder? { folders.first_where(it => it.name == name) }
+
+fn read_folder(name: Str, shot: Shot) -> Folder {
+  text = Storage.get(:local, key_of(name)) else return Folder { name, attempt: Attempt(shot) }
   match sheet.from_text(shot, text) {
     some(attempt) => Folder { name, attempt, text }
     none => Folder { name, attempt: Attempt(shot), text, trouble: :unreadable }
   }
 }
 
-fn shot_named(name: Str) -> Shot? {
-  if name.starts_with(shelf.prefix) { shelf.shot_named(name) } else { set_shot(name) }
+// Deals a new one if none is saved.
+fn saved_surprise() -> Shot {
+  text = Storage.get(:local, key_of(surprise_title)) else return new_surprise()
+  sheet.surprise_in(text)
 }
 
-fn set_shot(name: Str) -> Shot? { reel.first_where(shot => shot.title == name) }
-
-fn first_attempt(name: Str) -> Attempt? {
-  if name == surprise_title { new_surprise() } else { Attempt(try set_shot(name)) }
-}
-
-pub fn new_surprise() -> Attempt { Attempt(surprise_shot(Random.below(1_000_000_000))) }
+pub fn new_surprise() -> Shot { surprise_shot(Random.below(1_000_000_000)) }
 
 pub fn last_opened(names: [Text]) -> Text {
   name = Storage.get(:local, "open_shot") else return first_name
@@ -86,6 +89,9 @@ pub helper folders(on.outside_change: Text) {
   pub live names = @all.map(folder => folder.name)
   pub live attempts = @all.map(folder => folder.attempt)
 
+  pub live surprise_index = @all.find_where(it => it.attempt.shot.kind is :surprise(_, _))
+    else panic("there's always a surprise")
+
   pub live unreadable_titles =
     @all.filter(it => it.trouble == :unreadable).map(it => it.attempt.shot.title)
 
@@ -99,17 +105,14 @@ pub helper folders(on.outside_change: Text) {
     if attempt == folder.attempt { return }
 
     // Work on a shot that another tab has just replaced or removed mustn't bring it back.
-    if folder.is_stale() and read_folder(folder.name)?.attempt.shot != folder.attempt.shot {
-      return catch_up()
-    }
-
+    if folder.has_lost_its_shot() { return catch_up() }
     @all[index].attempt = attempt
     save(index)
   }
 
   // Puts a studio shot at the end of the list, unless it's there already, and returns its index.
   pub fn add(shot: Shot) -> Int {
-    code = shot.code else panic("only a studio shot can be added")
+    :studio(code) = shot.kind else panic("only a studio shot can be added")
     catch_up()
     index = @all.find_where(it => it.attempt.shot == shot) else @all.size
     if index == @all.size {
@@ -122,7 +125,7 @@ pub helper folders(on.outside_change: Text) {
 
   // Drops a studio shot, with every key that it has.
   pub fn remove(shot: Shot) {
-    code = shot.code else panic("only a studio shot can be removed")
+    :studio(code) = shot.kind else panic("only a studio shot can be removed")
     for name in saved_studio_names() {
       if shelf.code_in(name) == code { _ = Storage.set(:local, key_of(name), none) }
     }
@@ -132,10 +135,15 @@ pub helper folders(on.outside_change: Text) {
 
   // A studio shot's key keeps it in the list, so that's given an untouched chart.
   pub fn erase() {
-    for name in titles { _ = Storage.set(:local, key_of(name), none) }
-    @all = read_folders(@all.filter(it => it.attempt.shot.is_studio() and not it.is_stale()))
+    for folder in @all {
+      if folder.attempt.shot.kind is not :studio(_) {
+        _ = Storage.set(:local, key_of(folder.name), none)
+      }
+    }
+
+    @all = read_folders(@all.filter(it => it.attempt.shot.kind is :studio(_) and not it.is_stale()))
     give_up_lost_shots()
-    for index in surprise_index..@all.size {
+    for index in @surprise_index..@all.size {
       @all[index].attempt = Attempt(@all[index].attempt.shot)
       save(index)
     }
@@ -184,8 +192,8 @@ pub helper folders(on.outside_change: Text) {
 
   // A surprise has to be saved even if it's untouched, or the next visit would deal another.
   task keep_the_surprise {
-    run while @all[surprise_index].text is none
+    run while @all[@surprise_index].text is none
 
-    save(surprise_index)
+    save(@surprise_index)
   }
 }

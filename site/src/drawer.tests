@@ -272,6 +272,7 @@ test "a surprise whose seed is lost is always the same stand-in" {
 
 test "with everything damaged, each loss is reported until it's dismissed, and the desk works" {
   tab = open_blank_tab()
+  titles = reel.map(shot => shot.title) + [surprise_title]
   keys = ["progress", "open_shot"] + titles.map(title => "desk/{title}")
   for key in keys { tab.store(:local, key, "\{") }
   tab.visit("/")

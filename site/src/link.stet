@@ -21,15 +21,15 @@ pub fn code_for(timing: Timing) -> Text? {
 pub fn shot_in(code: Str) -> Shot? {
   claim match result {
     none => timing_in(code) is none
-    some(shot) => shot.code == code and timing_in(code) == timing_of(shot)
+    some(shot) => shot.kind == :studio(code) and timing_in(code) == timing_of(shot)
   }
 
   Timing { title, hint, scene, chart } = try timing_in(code)
-  Shot { title, brief: hint, scene, ease: none, original: chart, code }
+  Shot { title, hint, scene, kind: :studio(code), original: chart }
 }
 
 spec fn timing_of(shot: Shot) -> Timing {
-  Timing { title: shot.title, hint: shot.brief, scene: shot.scene, chart: shot.original }
+  Timing { title: shot.title, hint: shot.hint, scene: shot.scene, chart: shot.original }
 }
 
 fn timing_in(code: Str) -> Timing? {

@@ -45,7 +45,7 @@ view Corrections(verdict: Verdict) {
     if verdict.passes() {
       <p class="remark">
         <b>"Passed."</b>
-        if desk.shot.motion() is some(motion) { " It {motion}, just as it should." }
+        if desk.shot.kind is :set(ease) { " It {ease.motion}, just as it should." }
       </p>
     }
   </section>

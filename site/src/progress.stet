@@ -17,8 +17,12 @@ pub data Take {
 pub Take is Json
 
 pub fn Take.new(shot: Shot, verdict: Verdict) -> Take {
-  claim result.shot == (if shot.code is none { shot.title } else { "{shot.title} (studio)" })
-  claim result.code == shot.code and result.is_of(shot) and result.score == verdict.score()
+  claim match shot.kind {
+    :studio(code) => result.shot == "{shot.title} (studio)" and result.code == code
+    else => result.shot == shot.title and result.code is none
+  }
+
+  claim result.is_of(shot) and result.score == verdict.score()
   claim every quality: Quality { result.faults.has(quality) == verdict.finds(quality) }
   claim result.has_ticks_out_of_place == verdict.has_ticks_out_of_place()
 
@@ -26,20 +30,23 @@ pub fn Take.new(shot: Shot, verdict: Verdict) -> Take {
   claim (result.summary() == "Passed") == verdict.passes()
 
   Take {
-    shot: if shot.is_studio() { "{shot.title} (studio)" } else { shot.title },
+    shot: if shot.kind is :studio(_) { "{shot.title} (studio)" } else { shot.title },
     score: verdict.score(),
     faults: verdict.faults(),
     has_ticks_out_of_place: verdict.has_ticks_out_of_place(),
-    code: shot.code,
+    code: if shot.kind is :studio(code) { code } else { none },
   }
 }
 
 // A studio shot is known by its code, and any other by its title.
 fn Take.is_of(self, shot: Shot) -> Bool {
-  claim if shot.code is none { result == (@code is none and @shot == shot.title) }
-  claim if shot.code is not none { result == (@code == shot.code) }
+  claim if shot.kind is not :studio(_) { result == (@code is none and @shot == shot.title) }
+  claim if shot.kind is :studio(code) { result == (@code == code) }
 
-  @code == shot.code and (shot.is_studio() or @shot == shot.title)
+  match shot.kind {
+    :studio(code) => @code == code
+    else => @code is none and @shot == shot.title
+  }
 }
 
 pub fn Take.summary(self) -> Text {
@@ -119,7 +126,9 @@ pub proof fn scores_stay_apart(
   verdict: Verdict,
   other: Shot,
 ) {
-  require after.takes == before.takes + [Take(worked_on, verdict)] and worked_on.code != other.code
+  require after.takes == before.takes + [Take(worked_on, verdict)]
+  require worked_on.kind != other.kind
+    and (worked_on.kind is :studio(_) or other.kind is :studio(_))
 
   claim after.best_score(other) == before.best_score(other)
 }

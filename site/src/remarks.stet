@@ -46,10 +46,14 @@ pub fn remarks_on(verdict: Verdict, shot: Shot) -> List<Remark> {
   remarks
 }
 
+// A surprise's holds are drawn at random and can undo its ease, so that's true only of its ticks.
+// Only a set shot is sure to move as its ease says.
 fn describe_original(shot: Shot) -> Text {
-  ease = shot.ease else return "The original's steps {describe_steps(shot.original)}."
-  motion = shot.motion() else return "The original's ticks crowd {ease.crowding}."
-  "The original {motion}, so its ticks crowd {ease.crowding}."
+  match shot.kind {
+    :set(ease) => "The original {ease.motion}, so its ticks crowd {ease.crowding}."
+    :surprise(ease, _) => "The original's ticks crowd {ease.crowding}."
+    :studio(_) | :draft => "The original's steps {describe_steps(shot.original)}."
+  }
 }
 
 // Ticks are whole percents, so rounding alone can make steps differ by one point.

@@ -1,7 +1,7 @@
 import random
 import ./chart { Chart }
 import ./checker { check_chart }
-import ./samples { cut_12, received }
+import ./samples { cut_12, ease_of, received }
 import ./shots { Ease, reel }
 import ./surprise { surprise_shot }
 import ./timing { Timing }
@@ -213,6 +213,6 @@ test "no note says that a shot moves in a way that it doesn't, holds and all" (s
     told = Ease.all.filter(ease => note.contains(ease.motion))
     expect told.all(ease => moves_as(shot.original, ease))
     expect told.size == (if reel.has(shot) { 1 } else { 0 })
-    expect note.contains("ticks crowd {shot.ease?.crowding else panic("it has no ease")}.")
+    expect note.contains("ticks crowd {ease_of(shot).crowding}.")
   }
 }

@@ -12,11 +12,15 @@ Sheet is Json { is_saved = true }
 data Heading { seed: Int }
 Heading is Json { is_saved = true }
 
+fn seed_of(shot: Shot) -> Int? {
+  if shot.kind is :surprise(_, seed) { seed } else { none }
+}
+
 pub fn to_text(attempt: Attempt) -> Text {
   claim from_text(attempt.shot, result) == attempt
 
   json.encode(Sheet {
-    seed: attempt.shot.seed,
+    seed: seed_of(attempt.shot),
     chart: attempt.chart,
     is_handed_in: attempt.is_handed_in,
   })
@@ -28,7 +32,7 @@ pub fn from_text(shot: Shot, text: Str) -> Attempt? {
   claim if result is some(attempt) { attempt.shot == shot }
 
   sheet = try json.try_decode<Sheet>(text)
-  if sheet.seed != shot.seed { return none }
+  if sheet.seed != seed_of(shot) { return none }
   Attempt.resume(shot, sheet.chart, sheet.is_handed_in)
 }
 

@@ -1,14 +1,13 @@
 // The shots to choose from, each with a small picture.
 import ./cels { Cel }
 import ./desk
-import ./drawer { surprise_index }
 import ./saved
 import ./stage { Stage }
 
 pub view ShotList() {
   // Studio shots make the list too long to see at once.
   task reveal_open_shot {
-    run while desk.all_shots.size > surprise_index + 1
+    run while desk.all_shots.any(shot => shot.kind is :studio(_))
     restart on desk.shot_index
 
     Window.scroll_into_view("shot-{desk.shot_index + 1}")
@@ -30,7 +29,7 @@ pub view ShotList() {
         </span>
         <span class="name"><b>"{index + 1}"</b>" "<bdi>{shot.title}</bdi></span>
         // The surprises share a title, so the best score under it may be another's.
-        if index != surprise_index and saved.so_far.best_score(shot) is some(best) {
+        if shot.kind is not :surprise(_, _) and saved.so_far.best_score(shot) is some(best) {
           <span class="best" class.passed={best == 100}>
             if best == 100 { "OK" } else { "{best}%" }
           </span>

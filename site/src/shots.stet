@@ -16,82 +16,69 @@ pub table Ease | motion: Str                                    | crowding: Str 
   slow_middle  | "is fast at both ends and hangs in the middle" | "toward the middle"
 }
 
-// Only a surprise shot has a `seed`, and only a studio shot a `code`, from which it can be made
-// again. A studio shot has no `ease`, since its chart may have any shape.
-pub data Shot {
-  title: Text,
-  brief: Text,
-  scene: Scene,
-  ease: Ease?,
-  original: Chart,
-  seed: Int? = none,
-  code: Text? = none,
-}
+// Where a shot comes from. A surprise can be made again from its `seed`, and a studio shot from its
+// `code`. A draft is a studio shot that a senior is still timing, so it's never checked or saved.
+// Those two have no ease, since their charts may have any shape.
+pub type Kind = set(ease: Ease) | surprise(ease: Ease, seed: Int) | studio(code: Text) | draft
 
-pub fn Shot.is_studio(self) -> Bool { @code is not none }
-
-// How a set shot looks as it plays. A surprise's holds are drawn at random and can undo its ease,
-// so that's true only of its ticks.
-pub fn Shot.motion(self) -> Str? {
-  if @seed is none { @ease?.motion } else { none }
-}
+pub data Shot { title: Text, hint: Text, scene: Scene, kind: Kind, original: Chart }
 
 // The set shots, from the easiest to the hardest.
 pub const reel: List<Shot> = [
   Shot {
     title: "Rolling to rest",
-    brief: "A temari ball rolls across the tatami. Watch how far it jumps from one drawing to the next.",
+    hint: "A temari ball rolls across the tatami. Watch how far it jumps from one drawing to the next.",
     scene: :temari,
-    ease: :slow_in,
+    kind: :set(:slow_in),
     original: Chart.written([45, 75, 92], [6, 3, 3, 3, 9]),
   },
   Shot {
     title: "The big drum",
-    brief: "The drummer waits, and then strikes. Where does the blow get its weight?",
+    hint: "The drummer waits, and then strikes. Where does the blow get its weight?",
     scene: :drum,
-    ease: :slow_out,
+    kind: :set(:slow_out),
     original: Chart.written([10, 25, 55], [8, 3, 2, 2, 9]),
   },
   Shot {
     title: "Come on in",
-    brief: "The shop's cat beckons. Look for the one big step that its paw takes.",
+    hint: "The shop's cat beckons. Look for the one big step that its paw takes.",
     scene: :cat,
-    ease: :slow_ends,
+    kind: :set(:slow_ends),
     original: Chart.written([8, 28, 72, 92], [6, 3, 3, 3, 3, 6]),
   },
   Shot {
     title: "Paper balloon",
-    brief: "It weighs almost nothing. Both the ticks and the holds have to say so.",
+    hint: "It weighs almost nothing. Both the ticks and the holds have to say so.",
     scene: :balloon,
-    ease: :slow_middle,
+    kind: :set(:slow_middle),
     original: Chart.written([27, 43, 50, 57, 73], [4, 2, 3, 4, 3, 2, 6]),
   },
   Shot {
     title: "A sudden draft",
-    brief: "Someone has opened a door. The holds change as the ball gets going.",
+    hint: "Someone has opened a door. The holds change as the ball gets going.",
     scene: :temari,
-    ease: :slow_out,
+    kind: :set(:slow_out),
     original: Chart.written([5, 14, 32, 60], [6, 4, 3, 2, 2, 7]),
   },
   Shot {
     title: "The softest beat",
-    brief: "The same swing, played as quietly as can be. One drawing is gone in a blink.",
+    hint: "The same swing, played as quietly as can be. One drawing is gone in a blink.",
     scene: :drum,
-    ease: :slow_in,
+    kind: :set(:slow_in),
     original: Chart.written([38, 64, 80, 90, 96], [7, 1, 2, 2, 3, 4, 11]),
   },
   Shot {
     title: "Second thoughts",
-    brief: "The cat isn't sure about this customer. Find the drawing where it hesitates.",
+    hint: "The cat isn't sure about this customer. Find the drawing where it hesitates.",
     scene: :cat,
-    ease: :slow_middle,
+    kind: :set(:slow_middle),
     original: Chart.written([28, 44, 51, 57, 73], [5, 2, 2, 6, 2, 2, 11]),
   },
   Shot {
     title: "Over the rooftops",
-    brief: "The wind lifts the balloon and sets it down again, in seven in-betweens.",
+    hint: "The wind lifts the balloon and sets it down again, in seven in-betweens.",
     scene: :balloon,
-    ease: :slow_ends,
+    kind: :set(:slow_ends),
     original: Chart.written([4, 12, 27, 50, 73, 88, 96], [6, 3, 3, 2, 1, 2, 3, 4, 12]),
   },
 ]

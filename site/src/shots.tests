@@ -1,12 +1,12 @@
 import ./marks
+import ./samples { ease_of }
 import ./surprise { surprise_shot }
 
 // The checker's notes describe a shot by its ease, so that has to be true of its ticks.
 fn has_its_ease(shot: Shot) -> Bool {
   gaps = marks.gaps(shot.original.ticks)
   (first, middle, last) = (gaps[0], gaps[gaps.size / 2], gaps[gaps.size - 1])
-  ease = shot.ease else return false
-  match ease {
+  match ease_of(shot) {
     :slow_out => first < middle < last
     :slow_in => last < middle < first
     :slow_ends => middle > max(first, last)

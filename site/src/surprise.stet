@@ -10,7 +10,7 @@ const least_step = 4
 
 // Only the seed is saved, so a change to what a seed makes would change the shot on someone's desk.
 pub fn surprise_shot(seed: Int) -> Shot {
-  claim result.seed == seed
+  claim result.kind is :surprise(_, kept) and kept == seed
 
   var rng = random.new(seed)
   ease = Ease.all[rng.below(Ease.all.size)]
@@ -18,11 +18,10 @@ pub fn surprise_shot(seed: Int) -> Shot {
   ticks = eased_ticks(ease, in_betweens, sharpness: 1.3 + rng.float())
   Shot {
     title: surprise_title,
-    brief: "This one was timed just now, so there are no hints. There's always another after it.",
+    hint: "This one was timed just now, so there are no hints. There's always another after it.",
     scene: Scene.all[rng.below(Scene.all.size)],
-    ease,
+    kind: :surprise(ease, seed),
     original: Chart.written(ticks, random_holds(edit rng, in_betweens)),
-    seed,
   }
 }
 
