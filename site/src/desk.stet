@@ -31,8 +31,7 @@ pub live has_unsaved = @folders.has_unsaved
 pub live has_unsaved_shot = @folders.has_unsaved_shot
 
 pub fn open_shot(index: Int) {
-  @bench.cancel_drag()
-  if index != @shot_index { @bench.clear_history() }
+  if index == @shot_index { @bench.discard_so_far() } else { @bench.start_afresh() }
   @open_name = @folders.names[index]
   drawer.note_opened(@open_name)
   present()
@@ -60,24 +59,22 @@ pub fn erase() {
 
 pub fn remove(studio_shot: Shot) {
   @folders.remove(studio_shot)
-  @bench.clear_history()
+  @bench.start_afresh()
   open_shot(0)
 }
 
 pub fn give_up_unreadable() { @folders.give_up_unreadable() }
 
-// The open attempt has been replaced or removed, so neither Undo nor a drag may bring back the old
-// one.
+// The open attempt has been replaced or removed.
 fn take_up_afresh() {
   if not @folders.names.has(@open_name) { @open_name = drawer.first_name }
-  @bench.let_go()
-  @bench.clear_history()
+  @bench.start_afresh()
   @showing = first_showing()
   @bench.rewind()
 }
 
 pub fn hand_in() {
-  @bench.finish_drag()
+  @bench.keep_so_far()
   var changed = copy @attempt
   checked = changed.hand_in() else return
   keep(changed)

@@ -14,13 +14,17 @@ pub view DeskScreen() {
     <ShotList/>
     <div class="paper light sheet">
       <Viewer/>
-      // The editors start over for each shot, so that a drag can't carry over to another.
-      <TickEditor bench={desk.bench} key={desk.open_name}/>
-      <HoldEditor bench={desk.bench} key={desk.open_name}/>
+      // This takes the focus out of the editors when a link or another tab opens a different shot.
+      <Editors key={desk.open_name}/>
     </div>
     <Brief/>
     <div class="notes"><Notes/><Graph bench={desk.bench}/></div>
   </div>
+}
+
+view Editors() {
+  <TickEditor bench={desk.bench}/>
+  <HoldEditor bench={desk.bench}/>
 }
 
 view Brief() {

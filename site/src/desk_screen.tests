@@ -48,6 +48,18 @@ test "a second finger takes over from the first on any two marks, and each drag 
   }
 }
 
+test "a finger that has taken over on an edge holds on when the first one's touch is interrupted" {
+  tab = open_tab("/")
+  touch(tab, on_track(25))
+  touch(tab, on_strip(4), finger: 2)
+  slide(tab, on_strip(6), finger: 2)
+  tab.fire_event("Tick 1", "pointercancel")
+  expect holds(tab) == [4, 5, 5, 5, 5]
+  slide(tab, on_strip(7), finger: 2)
+  tab.finger_up(finger: 2)
+  expect holds(tab) == [7, 2, 5, 5, 5]
+}
+
 test "a drag is saved when it's dropped, unless another tab has changed the chart meanwhile" {
   set_time_limit(120s)
   tab = open_tab("/")

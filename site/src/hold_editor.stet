@@ -55,7 +55,6 @@ view Strip(bench: workbench) {
 view Edge(bench: workbench, drawing: Int, frame: Int) {
   live frames = bench.chart.frames()
   var frame_pixels = 30.0
-  var grabbed_frame = 0
 
   // Only a pointer needs this. A key's step is `frame_pixels`, so it comes to one frame whatever
   // that is, as long as it doesn't change during the press.
@@ -64,14 +63,9 @@ view Edge(bench: workbench, drawing: Int, frame: Int) {
     @frame_pixels = strip.width / F64(@frames)
   }
 
-  fn pick_up() {
-    bench.pick_up(:edge(drawing))
-    @grabbed_frame = frame
-  }
-
   fn follow(pixels: Int) {
     moved = (F64(pixels) / @frame_pixels).round().to_int_clamped(-@frames, @frames)
-    bench.drag(:edge(drawing), @grabbed_frame + moved)
+    bench.move(:edge(drawing), moved)
   }
 
   <Divider
@@ -85,7 +79,7 @@ view Edge(bench: workbench, drawing: Int, frame: Int) {
     most={@frames - (bench.chart.drawings() - drawing)}
     step={@frame_pixels.round().to_int_clamped(1, 1000)}
     on.pointerdown={measure()}
-    on.grab={pick_up()}
+    on.grab={bench.pick_up(:edge(drawing))}
     on.move={follow(value)}
     on.release={bench.drop(:edge(drawing))}
   />

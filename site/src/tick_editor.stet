@@ -6,9 +6,6 @@ import ./figures { TickLine }
 import ./workbench { workbench }
 
 pub view TickEditor(bench: workbench) {
-  // A handle that was removed in the middle of a drag never heard the drag end.
-  task forget_old_drag { call_off(bench) }
-
   <section class="editor" aria-label="Spacing">
     <header>
       <h3>"Spacing"</h3>
@@ -42,30 +39,23 @@ view OriginalTicks(bench: workbench) {
   </div>
 }
 
-data Grab { pointer: Int, client_x: F64, tick: Int }
-
-// Only one tick is held at a time, so the handles share this.
-var grab: Grab? = none
-
 view Handle(bench: workbench, drawing: Int, tick: Int) {
   fn pick_up(event: PointerEvent) {
-    if event.button != 0 { return }
-    bench.pick_up(:tick(drawing))
-    @grab = Grab { pointer: event.id, client_x: event.client_x, tick }
+    if event.button == 0 {
+      bench.pick_up(:tick(drawing, event.id), start_x: event.client_x)
+    }
   }
 
   fn follow(event: PointerEvent) {
-    held = @grab else return
-    if held.pointer != event.id { return }
+    held = bench.drag else return
     track = page.rect("#tick-track") else return
-    moved = (100.0 * (event.client_x - held.client_x) / track.width).round()
-    bench.drag(:tick(drawing), held.tick + moved.to_int_clamped(-100, 100) * percent)
+    moved = (100.0 * (event.client_x - held.start_x) / track.width).round()
+    bench.move(:tick(drawing, event.id), moved.to_int_clamped(-100, 100) * percent)
   }
 
-  fn let_go(event: PointerEvent) {
-    if @grab?.pointer != event.id { return }
-    @grab = none
-    bench.drop(:tick(drawing))
+  // A finger that has taken over on an edge isn't the one that was interrupted, so it holds on.
+  fn interrupt() {
+    if bench.drag?.grip is some(:edge(_)) { bench.discard_so_far() } else { bench.call_off() }
   }
 
   fn nudge(event: KeyEvent) {
@@ -94,15 +84,10 @@ view Handle(bench: workbench, drawing: Int, tick: Int) {
     aria-valuetext="{tick / percent}% of the way to B"
     on.pointerdown={pick_up(event)}
     on.pointermove={follow(event)}
-    on.pointerup={let_go(event)}
-    on.pointercancel={call_off(bench)}
-    on.keydown={if event.key == "Escape" { call_off(bench) } else { nudge(event) }}
+    on.pointerup={bench.drop(:tick(drawing, event.id))}
+    on.pointercancel={interrupt()}
+    on.keydown={if event.key == "Escape" { interrupt() } else { nudge(event) }}
   >
     <b>"{drawing}"</b>
   </div>
-}
-
-fn call_off(bench: workbench) {
-  @grab = none
-  bench.cancel_drag()
 }

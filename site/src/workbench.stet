@@ -3,24 +3,26 @@ import extra/undo { History }
 import ./attempt { Attempt, Change }
 import ./projector { Speed }
 
-// Something on the chart that can be dragged.
-pub type Mark = tick(drawing: Int) | edge(drawing: Int)
+// A mark on the chart, and what's holding it. An edge's Divider tells pointers apart by itself.
+pub type Grip = tick(drawing: Int, pointer: Int) | edge(drawing: Int)
+
+// `start` is where the mark was picked up, on the chart, and `start_x` is where the pointer was.
+// `change` is only laid over the attempt. So neighbors that it has pushed aside spring back, and
+// it's a single step to undo.
+pub data Drag { grip: Grip, start: Int, start_x: F64, change: Change? = none }
 
 // Its owner keeps the attempt, and `on.change` gives them each new one.
 pub helper workbench(attempt: Attempt, is_on_screen: Bool, on.change: Attempt) {
   var history = History<Attempt>.new()
 
-  // A drag is only laid over the attempt until it's dropped. So neighbors that it has pushed aside
-  // spring back, and it's a single step to undo.
-  var dragged: Change? = none
-
-  // There's one drag at a time, so only the mark that was picked up last can be moved or dropped.
-  var last_picked_up: Mark? = none
+  // There's one drag at a time, and it ends in one of two ways: `drop` keeps its change, and
+  // `call_off` throws that away. Until then, the mark follows the pointer.
+  pub var drag: Drag? = none
 
   pub var speed = Speed.full
   pub var has_onion_skin = true
 
-  pub live chart = with_drag(attempt, @dragged).chart
+  pub live chart = with_drag(attempt, @drag?.change).chart
   pub live original = attempt.shot.original
   pub live is_handed_in = attempt.is_handed_in
   pub live can_undo = @history.can_undo()
@@ -31,37 +33,54 @@ pub helper workbench(attempt: Attempt, is_on_screen: Bool, on.change: Attempt) {
   pub live frame = @film.frame
   pub live is_playing = @film.is_playing
 
-  pub fn pick_up(mark: Mark) {
-    finish_drag()
-    @last_picked_up = mark
+  // This takes over from any other drag, and keeps what that has done.
+  pub fn pick_up(grip: Grip, start_x: F64 = 0.0) {
+    start = match grip {
+      :tick(drawing, _) => @chart.ticks[drawing]
+      :edge(drawing) => @chart.edges[drawing]
+    }
+
+    earlier = copy @drag
+    @drag = Drag { grip, start, start_x }
+    if earlier?.change is some(change) { make(change) }
   }
 
-  pub fn drag(mark: Mark, place: Int) {
-    if @last_picked_up != mark { return }
-    @dragged = match mark {
-      :tick(drawing) => :move_tick(drawing, place)
-      :edge(drawing) => :move_edge(drawing, place)
+  // `distance` is from where the mark was picked up.
+  pub fn move(grip: Grip, distance: Int) {
+    if edit @drag is some(held) and held.grip == grip {
+      held.change = match grip {
+        :tick(drawing, _) => :move_tick(drawing, held.start + distance)
+        :edge(drawing) => :move_edge(drawing, held.start + distance)
+      }
     }
   }
 
-  pub fn drop(mark: Mark) {
-    if @last_picked_up == mark { finish_drag() }
+  pub fn drop(grip: Grip) {
+    if @drag?.grip != grip { return }
+    keep_so_far()
+    @drag = none
   }
 
-  pub fn cancel_drag() { @dragged = none }
+  pub fn call_off() { @drag = none }
 
-  // Unlike `cancel_drag`, this also ignores the pointer from now on.
-  pub fn let_go() {
-    cancel_drag()
-    @last_picked_up = none
+  // A mark that has left the screen never hears its pointer come up.
+  task call_off_on_leaving {
+    run while not is_on_screen
+
+    call_off()
   }
 
-  pub fn finish_drag() {
-    if @dragged is some(change) { make(change) }
+  // These two don't end the drag. They're for a key that's pressed while the mark is still held.
+  pub fn keep_so_far() {
+    if @drag?.change is some(change) { make(change) }
+  }
+
+  pub fn discard_so_far() {
+    if edit @drag is some(held) { held.change = none }
   }
 
   pub fn make(change: Change) {
-    cancel_drag()
+    discard_so_far()
     var changed = copy attempt
     @history.change(edit changed, it => it.apply(change))
     on.change(changed)
@@ -69,26 +88,33 @@ pub helper workbench(attempt: Attempt, is_on_screen: Bool, on.change: Attempt) {
 
   // Puts another attempt on the bench, as one step to undo.
   pub fn replace(changed: Attempt) {
-    let_go()
+    call_off()
     @history.record(attempt)
     on.change(changed)
   }
 
   pub fn undo_change() {
-    let_go()
+    call_off()
     var changed = copy attempt
     @history.undo(edit changed)
     on.change(changed)
   }
 
   pub fn redo_change() {
-    let_go()
+    call_off()
     var changed = copy attempt
     @history.redo(edit changed)
     on.change(changed)
   }
 
   pub fn clear_history() { @history.clear() }
+
+  // For when the owner has put another attempt in this one's place, which neither Undo nor a drag
+  // may overwrite.
+  pub fn start_afresh() {
+    call_off()
+    clear_history()
+  }
 
   pub fn cue() { @film.cue() }
 
