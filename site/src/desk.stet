@@ -25,10 +25,7 @@ pub live all_shots = @folders.attempts.map(it => it.shot)
 pub live shot = @attempt.shot
 pub live verdict = @attempt.verdict()
 pub live is_handed_in = @attempt.is_handed_in
-pub live unreadable_titles = @folders.unreadable_titles
-pub live has_lost_shot = @folders.has_lost_shot
-pub live has_unsaved = @folders.has_unsaved
-pub live has_unsaved_shot = @folders.has_unsaved_shot
+pub live troubles = @folders.troubles
 
 pub fn open_shot(index: Int) {
   if index == @shot_index { @bench.discard_so_far() } else { @bench.start_afresh() }
@@ -63,7 +60,7 @@ pub fn remove(studio_shot: Shot) {
   open_shot(0)
 }
 
-pub fn give_up_unreadable() { @folders.give_up_unreadable() }
+pub fn overwrite_damage() { @folders.overwrite_damage() }
 
 // The open attempt has been replaced or removed.
 fn take_up_afresh() {

@@ -6,6 +6,8 @@ import ./sheet
 import ./shelf
 import ./shots { Shot, reel }
 import ./surprise { surprise_shot, surprise_title }
+import ./trouble { Trouble }
+import ./waking
 
 // The folders of the set shots and the surprise are named by their titles.
 pub const first_name: Text = reel[0].title
@@ -14,7 +16,6 @@ fn key_of(name: Str) -> Text { "desk/{name}" }
 
 // `text` is what the shot's key held when this tab last looked.
 data Folder { name: Text, attempt: Attempt, text: Text? = none, trouble: Trouble? = none }
-type Trouble = unreadable | unsaved
 
 fn Folder.is_stale(self) -> Bool { Storage.get(:local, key_of(@name)) != @text }
 
@@ -29,7 +30,9 @@ fn Folder.has_lost_its_shot(self) -> Bool {
 }
 
 // Until a studio shot's folder has been saved once, a reload would lose the shot itself.
-fn Folder.is_unsaved_shot(self) -> Bool { @attempt.shot.kind is :studio(_) and @text is none }
+fn Folder.unsaved(self) -> Trouble {
+  if @attempt.shot.kind is :studio(_) and @text is none { :unsaved_shot } else { :unsaved_chart }
+}
 
 fn saved_studio_names() -> List<Text> {
   names = Storage.keys(:local).filter_map(key => key.strip_prefix("desk/").map(it => "{it}"))
@@ -63,7 +66,7 @@ fn read_folder(name: Str, shot: Shot) -> Folder {
   text = Storage.get(:local, key_of(name)) else return Folder { name, attempt: Attempt(shot) }
   match sheet.from_text(shot, text) {
     some(attempt) => Folder { name, attempt, text }
-    none => Folder { name, attempt: Attempt(shot), text, trouble: :unreadable }
+    none => Folder { name, attempt: Attempt(shot), text, trouble: :unreadable_chart(shot.title) }
   }
 }
 
@@ -92,13 +95,10 @@ pub helper folders(on.outside_change: Text) {
   pub live surprise_index = @all.find_where(it => it.attempt.shot.kind is :surprise(_, _))
     else panic("there's always a surprise")
 
-  pub live unreadable_titles =
-    @all.filter(it => it.trouble == :unreadable).map(it => it.attempt.shot.title)
+  var has_lost_shot = not damaged_names().is_empty()
 
-  pub var has_lost_shot = not damaged_names().is_empty()
-
-  pub live has_unsaved = @all.any(it => it.trouble == :unsaved and not it.is_unsaved_shot())
-  pub live has_unsaved_shot = @all.any(folder => folder.is_unsaved_shot())
+  pub live troubles: List<Trouble> =
+    (if @has_lost_shot { [Trouble.lost_shot] } else { [] }) + @all.filter_map(it => it.trouble)
 
   pub fn put(index: Int, attempt: Attempt) {
     folder = copy @all[index]
@@ -150,11 +150,11 @@ pub helper folders(on.outside_change: Text) {
   }
 
   // Saves the fresh charts over the damaged ones, so that the next visit doesn't report them again.
-  pub fn give_up_unreadable() {
+  pub fn overwrite_damage() {
     catch_up()
     give_up_lost_shots()
     for index in 0..@all.size {
-      if @all[index].trouble == :unreadable { save(index) }
+      if @all[index].trouble is some(:unreadable_chart(_)) { save(index) }
     }
   }
 
@@ -167,7 +167,7 @@ pub helper folders(on.outside_change: Text) {
     text = sheet.to_text(@all[index].attempt)
     is_saved = Storage.set(:local, key_of(@all[index].name), text)
     if is_saved { @all[index].text = text }
-    @all[index].trouble = if is_saved { none } else { :unsaved }
+    @all[index].trouble = if is_saved { none } else { @all[index].unsaved() }
   }
 
   fn catch_up() {
@@ -181,14 +181,7 @@ pub helper folders(on.outside_change: Text) {
   }
 
   live other_tabs = storage.watch("desk/", on.outside_change: catch_up())
-
-  // A tab that's frozen isn't told what the others save.
-  task catch_up_on_waking {
-    loop {
-      await Window.wait_for(["visibilitychange"])
-      catch_up()
-    }
-  }
+  live wakings = waking.watch(on.wake: catch_up())
 
   // A surprise has to be saved even if it's untouched, or the next visit would deal another.
   task keep_the_surprise {

@@ -3,26 +3,27 @@ import json
 import storage
 import ./progress { Progress, Take }
 import ./quality { Quality }
+import ./trouble { Trouble }
+import ./waking
 
 const key = "progress"
 
 live slot = storage.slot(key, Progress {})
+live wakings = waking.watch(on.wake: @slot.read_again())
 
 // Whether the last try at setting a damaged logbook aside left it where it was.
 var was_left = false
 
 pub live so_far = @slot.value
+pub live troubles = troubles_when(@slot.has_failed, @slot.is_unreadable, @was_left)
 
-// The slot stops reading while it has a change that it couldn't save.
-pub live is_unreadable = if @slot.has_failed { @was_left } else { @slot.is_unreadable }
-pub live is_stuck = @is_unreadable and @was_left
-
-// A tab that's frozen isn't told what the others save.
-task catch_up_on_waking {
-  loop {
-    await Window.wait_for(["visibilitychange"])
-    @slot.read_again()
-  }
+// The slot stops reading while it has a change that it couldn't save, so `is_unreadable` may then
+// be out of date. It has a notice of its own for that save.
+table troubles_when(has_failed: Bool, is_unreadable: Bool, is_left: Bool) -> List<Trouble> {
+  false | false | _     => []
+  false | true  | false => [:unreadable_logbook]
+  true  | _     | false => []
+  _     | _     | true  => [:unreadable_logbook, :logbook_not_set_aside]
 }
 
 pub fn add_take(handed_in: Take) { change(it => it.add_take(handed_in)) }
@@ -38,8 +39,9 @@ fn change(make_change: pure fn(edit Progress)) {
   @was_left = @slot.has_failed and damaged_text() is not none
 }
 
-// Moves a damaged logbook aside, so that the next visit doesn't report it again.
-pub fn give_up_unreadable() {
+// Moves a damaged logbook's text to a key of its own, so that the next visit doesn't report it
+// again.
+pub fn set_damage_aside() {
   @was_left = false
   if damaged_text() is some(text) {
     @was_left = not (Storage.set(:local, key_aside(text), text) and Storage.set(:local, key, none))
@@ -52,7 +54,7 @@ pub fn give_up_unreadable() {
 }
 
 pub fn erase() {
-  give_up_unreadable()
+  set_damage_aside()
   @slot.set(Progress {})
 }
 

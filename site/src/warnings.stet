@@ -2,11 +2,15 @@
 import ./desk
 import ./inbox
 import ./saved
+import ./trouble { Trouble }
 
 pub view Warnings() {
+  live troubles = saved.troubles + desk.troubles
+  live damage = @troubles.filter(trouble => trouble.is_damage())
+
   fn dismiss() {
-    saved.give_up_unreadable()
-    desk.give_up_unreadable()
+    saved.set_damage_aside()
+    desk.overwrite_damage()
   }
 
   if inbox.has_broken_link {
@@ -15,36 +19,18 @@ pub view Warnings() {
       <button class="small" on.click={inbox.dismiss()}>"Dismiss"</button>
     </div>
   }
-  if saved.is_unreadable or desk.has_lost_shot or not desk.unreadable_titles.is_empty() {
+  if not @damage.is_empty() {
     <div class="alert warning" role="alert">
       <div>
-        if saved.is_unreadable {
-          <p>"The saved logbook couldn't be read, so it starts empty."</p>
-        }
-        if saved.is_stuck {
-          <p>
-            "Its text couldn't be set aside, so it stays where it is. This browser's storage may be full."
-          </p>
-        }
-        if desk.has_lost_shot {
-          <p>"A saved studio shot couldn't be read. Open its link again to get it back."</p>
-        }
         // Shots may share a title.
-        for i, title in desk.unreadable_titles key i {
-          <p>"A saved chart couldn't be read, so “{title}” starts afresh."</p>
-        }
+        for i, trouble in @damage key i { <p>{trouble.warning()}</p> }
       </div>
       <button class="small" on.click={dismiss()}>"Dismiss"</button>
     </div>
   }
-  if desk.has_unsaved_shot {
-    <div class="alert warning" role="alert">
-      <p>"This browser couldn't save a studio shot, so a reload would lose it."</p>
-    </div>
-  }
-  if desk.has_unsaved {
-    <div class="alert warning" role="alert">
-      <p>"This browser couldn't save a chart, so a reload would lose its changes."</p>
-    </div>
+  for i, unsaved in [Trouble.unsaved_shot, Trouble.unsaved_chart] key i {
+    if @troubles.has(unsaved) {
+      <div class="alert warning" role="alert"><p>{unsaved.warning()}</p></div>
+    }
   }
 }
