@@ -5,7 +5,7 @@ import ./saved
 import ./trouble { Trouble }
 
 pub view Warnings() {
-  live troubles = saved.troubles + desk.troubles
+  live troubles = saved.troubles + desk.drawer.troubles()
   live damage = @troubles.filter(trouble => trouble.is_damage())
 
   fn dismiss() {
