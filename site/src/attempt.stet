@@ -1,4 +1,5 @@
-// An apprentice's chart for a shot, and every change that they can make to it.
+// A chart that's being worked on, and every change that can be made to it. It's an apprentice's
+// chart for a shot, or else a senior's draft, which is never handed in.
 import ./chart { Chart, hold, percent, travel }
 import ./checker { Verdict, check_chart }
 import ./shots { Shot }

@@ -1,7 +1,7 @@
 // The state of the shot that a senior is timing. None of it is saved.
 import unicode
 import ./attempt { Attempt }
-import ./blank { blank, with_frames }
+import ./blank { as_draft, blank, with_frames }
 import ./chart { Chart }
 import ./navigation
 import ./shots { Scene }
@@ -11,7 +11,7 @@ import ./workbench { workbench }
 pub var title = ""
 pub var hint = ""
 pub var scene = Scene.temari
-var attempt = blank(24, 3)
+var attempt = as_draft(blank(24, 3))
 
 // Changes of the frames in a row are all worked from the chart before the first, so that rounding
 // doesn't pile up.
@@ -50,12 +50,15 @@ pub fn set_scene(chosen: Scene) { @scene = chosen }
 pub fn set_frames(chosen: Int) {
   if chosen == @frames { return }
   start = @row_start else @attempt.chart
-  @bench.replace(with_frames(start, chosen))
-
-  // Like any change, that ended the row, so this has to come after it.
-  @row_start = start
+  resize(with_frames(start, chosen), row_start: start)
 }
 
 pub fn set_in_betweens(chosen: Int) {
-  if chosen != @in_betweens { @bench.replace(blank(@frames, chosen)) }
+  if chosen != @in_betweens { resize(blank(@frames, chosen), row_start: none) }
+}
+
+fn resize(chart: Chart, row_start: Chart?) {
+  @bench.begin_step()
+  @attempt = as_draft(chart)
+  @row_start = row_start
 }

@@ -1,4 +1,4 @@
-// The apprentice's chart, laid along the motion's path on the stage.
+// The chart on the desk or in the draft, laid along the motion's path on the stage.
 import ./chart { Chart }
 import ./motion_path { beside, outline }
 import ./shots { Scene }

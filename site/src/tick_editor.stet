@@ -1,4 +1,5 @@
-// The chart's ticks, which the apprentice drags or moves with the arrow keys.
+// The ticks of the chart on the desk or in the draft, which are dragged or moved with the arrow
+// keys.
 import icons { Icon }
 import page
 import ./chart { percent, travel }

@@ -86,11 +86,10 @@ pub helper workbench(attempt: Attempt, is_on_screen: Bool, on.change: Attempt) {
     on.change(changed)
   }
 
-  // Puts another attempt on the bench, as one step to undo.
-  pub fn replace(changed: Attempt) {
+  // For when the owner is about to change the attempt itself, so that Undo can take that back.
+  pub fn begin_step() {
     call_off()
     @history.record(attempt)
-    on.change(changed)
   }
 
   pub fn undo_change() {
