@@ -51,13 +51,6 @@ pub spec fn hold(chart: Chart, drawing: Int) -> Int {
   chart.edges[drawing + 1] - chart.edges[drawing]
 }
 
-// How far a chart's steps are from being equal, whatever order they come in. It's multiplied by the
-// number of steps, so that an even step needs no rounding.
-pub spec fn unevenness(chart: Chart) -> Int {
-  steps = chart.ticks.size - 1
-  range_list(0, steps).sum(i => ((chart.ticks[i + 1] - chart.ticks[i]) * steps - travel).abs())
-}
-
 // Whether two charts could be for the same shot.
 pub fn Chart.fits(self, other: Chart) -> Bool {
   @drawings() == other.drawings() and @frames() == other.frames()

@@ -53,7 +53,7 @@ test "against an even original, stray ticks are only out of place" {
 }
 
 test "no set or surprise shot is even, so that rule never changes how one is judged" (seed: Int) {
-  expect (reel + [surprise_shot(seed)]).all(shot => has_easing(shot.original))
+  expect (reel + [surprise_shot(seed)]).all(shot => not is_even(shot.original))
 }
 
 // The original's unevenness is 48. These charts have 34, 36 and 36.

@@ -1,7 +1,8 @@
 // Pairs of motions that differ in just one quality.
-import ./chart { Chart, hold, travel, unevenness }
+import ./chart { Chart, hold, travel }
 import ./quality { Quality }
 import ./staircase { Level }
+import ./rulebook { unevenness }
 
 // Both motions of a pair have nine in-betweens. One of the middle five may be held too long.
 pub type MiddleDrawing = Int where 3 <= it <= 7
