@@ -192,12 +192,7 @@ fn agreement(mine: Chart, original: Chart) -> Int {
   claim result == rulebook.agreement(mine, original)
 
   var total = 0
-  for i in 1..mine.drawings() - 1 {
-    invariant total
-      == range_list(1, i).sum(j => rulebook.pull(mine, j) * rulebook.pull(original, j))
-
-    total += pull(mine, i) * pull(original, i)
-  }
+  for i in 1..mine.drawings() - 1 { total += pull(mine, i) * pull(original, i) }
 
   total
 }

@@ -41,7 +41,6 @@ pub proof fn reversed_has_an_opposed_tick(mine: Chart, original: Chart) {
   }
 
   if every i in 1..original.drawings() - 1 { not is_opposed(mine, original, i) } {
-    prove every i in 1..original.drawings() - 1 { pull(mine, i) * pull(original, i) >= 0 }
     prove agreement(mine, original) >= 0
   }
 }
