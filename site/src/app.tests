@@ -1,7 +1,37 @@
 import test_tabs { css, open_tab }
 import ./helpers { counter, ticks }
+import ./pointer { on_track, start_drag }
 
 with test_tabs
+
+test "README.md's example goes from a retake to a pass, as it's shown" {
+  set_time_limit(120s)
+  tab = open_tab("/")
+  tab.click("Hand it in")
+  expect tab.texts(css(".stamp, h2, .score, .remark")) == [
+    "Retake",
+    "Rolling to rest",
+    "0%",
+    "Spacing too even. The original starts fast and slows down, so its ticks crowd toward B. Yours are too alike, which looks mechanical.",
+    "Wrong holds. Held too long: 1, 2, 3. Gone too soon: A, B.",
+  ]
+
+  tab.click("Revise it")
+  for (from, to) in [(75, 92), (50, 75), (25, 45)] {
+    start_drag(tab, on_track(from), on_track(to))
+    tab.pointer_up()
+  }
+
+  for (label, presses) in [("Hold A longer", 2), ("Hold 2 shorter", 2), ("Hold 3 shorter", 4)] {
+    for _ in 0..presses { tab.click(label) }
+  }
+
+  expect ticks(tab) == [45, 75, 92]
+    and tab.texts(css(".total")) == ["6 + 3 + 3 + 3 + 9 = 24 frames"]
+  tab.click("Hand it in")
+  expect tab.texts(css(".stamp, .score, .remark"))
+    == ["OK", "100%", "Passed. It starts fast and slows down, just as it should."]
+}
 
 test "the shortcuts follow the screen, and the overlay's waits for a hand-in" {
   tab = open_tab("/")
